@@ -1,0 +1,3 @@
+// Traces claims to their independent origins.
+
+pub module
