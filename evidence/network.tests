@@ -1,0 +1,24 @@
+fn network_of(kinds: [Kind], citations: [(Size, Size)]) -> Network {
+  var network = Network {}
+  for kind in kinds { _ = network.add(kind) }
+  for (from, to) in citations { network.cite(from, to) }
+  network
+}
+
+test "an origin counts once, however many routes lead to it" {
+  network =
+    network_of([:claim, :report, :report, :origin], [(0, 1), (0, 2), (1, 3), (2, 3), (2, 3)])
+  expect network.origins(0) == [3]
+  expect network.trails(0).map(trail => trail.nodes) == [[0, 1, 3]]
+}
+
+test "a circle of reports has no origin of its own" {
+  network = network_of([:claim, :report, :report, :origin], [(0, 1), (1, 2), (2, 1), (2, 2)])
+  expect network.origins(0).is_empty() and network.trails(0).is_empty()
+}
+
+test "separate origins are listed nearest first" {
+  network = network_of([:claim, :report, :origin, :origin], [(0, 1), (1, 2), (0, 3)])
+  expect network.origins(0) == [3, 2]
+  expect network.trails(0).map(trail => trail.nodes) == [[0, 3], [0, 1, 2]]
+}
