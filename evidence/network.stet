@@ -11,12 +11,18 @@ pub type Kind = claim | report | origin
 // `nodes` begins with the record that was asked about, and ends with `origin`.
 pub data Trail { origin: Size, nodes: List<Size> }
 
+// What a retraction did to a claim whose citations led to the source. `lost` is empty if the claim
+// has other trails to all of its origins. `standing_count` is the number of origins that are left.
+pub data Impact { claim_node: Size, lost: List<Size>, standing_count: Size }
+
 pub type Network {
   pub readonly kinds: List<Kind> = [],
   pub readonly is_retracted: List<Bool> = [],
   pub readonly cites: List<List<Size>> = [],
+  cited_by: List<List<Size>> = [],
 }
   claim @is_retracted.size == @kinds.size and @cites.size == @kinds.size
+  claim @cited_by.size == @kinds.size and walk.are_mirrored(@cites, @cited_by)
 
 pub spec fn Network.is_kind(self, node: Size, kind: Kind) -> Bool {
   node < @kinds.size and @kinds[node] == kind
@@ -43,6 +49,7 @@ pub fn Network.add(edit self, kind: Kind) -> Size {
   @kinds.push(kind)
   @is_retracted.push(false)
   @cites.push([])
+  @cited_by.push([])
   @kinds.size - 1
 }
 
@@ -57,6 +64,7 @@ pub fn Network.cite(edit self, from: Size, to: Size) {
   }
 
   @cites[from].push(to)
+  @cited_by[to].push(from)
 }
 
 // Returns the origins that stand behind a record, nearest first.
@@ -97,4 +105,118 @@ pub fn Network.trails(self, node: Size) -> List<Trail> {
   }
 
   trails
+}
+
+// Marks a source as retracted, without working out what that affects.
+pub fn Network.mark_retracted(edit self, source: Size) {
+  require source < @kinds.size
+  claim @kinds == old @kinds and @cites == old @cites
+  claim @is_retracted == (old @is_retracted).with_item_at(source, true)
+
+  @is_retracted[source] = true
+}
+
+// Retracts a source, and returns what that did to each claim that led to it, in their own order.
+pub fn Network.retract(edit self, source: Size) -> List<Impact> {
+  require source < @kinds.size
+  claim @kinds == old @kinds and @cites == old @cites
+  claim @is_retracted == (old @is_retracted).with_item_at(source, true)
+
+  // The claims that led to the source are listed, once each, with just the origins that they lost.
+  claim every node: Size {
+    result.any(impact => impact.claim_node == node)
+      == (@is_kind(node, :claim) and walk.leads(@cites, old @is_retracted, node, source))
+  }
+
+  claim walk.has_no_repeats(result.map(impact => impact.claim_node))
+  claim every impact in result { is_exact(impact, old self, self) }
+
+  // Nothing loses support without being listed.
+  claim every node: Size {
+    every origin: Size {
+      if @is_kind(node, :claim)
+          and (old self).supports(origin, node)
+          and not @supports(origin, node) {
+        result.any(impact => impact.claim_node == node and impact.lost.has(origin))
+      }
+    }
+  }
+
+  // A trail that avoids the source keeps its origin standing.
+  claim every route: walk.Route {
+    every node: Size {
+      every origin: Size {
+        if walk.is_trail(@cites, old @is_retracted, route.nodes, node, origin)
+            and not route.nodes.has(source)
+            and @is_kind(origin, :origin) {
+          @supports(origin, node)
+        }
+      }
+    }
+  } by {
+    walk.trail_leads(@cites, @is_retracted, route, node, origin)
+  }
+
+  // A retracted origin supports nothing, whatever circles there are.
+  claim every node: Size { not @supports(source, node) }
+
+  // Only what the source led to can be lost, and only by what led to it.
+  spec earlier = self
+  at_risk = @origins(source)
+  claims = @claims_leading_to(source)
+  @mark_retracted(source)
+
+  prove every node: Size {
+    every origin: Size {
+      if earlier.supports(origin, node) and not @supports(origin, node) {
+        walk.leads(@cites, earlier.is_retracted, node, source) and earlier.supports(origin, source)
+      }
+    }
+  } by {
+    walk.blocking_cuts_through(@cites, earlier.is_retracted, source, node, origin)
+  }
+
+  var impacts = List<Impact>()
+  for done, claim_node in claims {
+    invariant impacts.map(impact => impact.claim_node) == claims[..done]
+    invariant every impact in impacts { is_exact(impact, earlier, self) }
+
+    prove every origin in at_risk { earlier.supports(origin, claim_node) } by {
+      walk.trails_join(@cites, earlier.is_retracted, claim_node, source, origin)
+    }
+
+    standing = Set.of(@origins(claim_node))
+    lost = at_risk.filter(origin => not standing.has(origin))
+    impacts.push(Impact { claim_node, lost, standing_count: standing.size })
+  }
+
+  impacts
+}
+
+// The impact lists just the origins that its claim had earlier, and doesn't have later.
+pub spec fn is_exact(impact: Impact, earlier: Network, later: Network) -> Bool {
+  every origin: Size {
+    impact.lost.has(origin)
+      == (earlier.supports(origin, impact.claim_node)
+        and not later.supports(origin, impact.claim_node))
+  }
+}
+
+fn Network.claims_leading_to(self, source: Size) -> List<Size> {
+  claim every node: Size {
+    result.has(node) == (@is_kind(node, :claim) and walk.leads(@cites, @is_retracted, node, source))
+  }
+
+  claim walk.has_no_repeats(result)
+
+  prove every node: Size {
+    walk.leads(@cites, @is_retracted, node, source)
+      == walk.leads(@cited_by, @is_retracted, source, node)
+  } by {
+    walk.mirror_leads_back(@cites, @cited_by, @is_retracted, node, source)
+  }
+
+  walk.search(@cited_by, @is_retracted, source).nodes
+    .filter(node => @kinds[node] == :claim)
+    .sorted()
 }

@@ -22,3 +22,22 @@ test "separate origins are listed nearest first" {
   expect network.origins(0) == [3, 2]
   expect network.trails(0).map(trail => trail.nodes) == [[0, 3], [0, 1, 2]]
 }
+
+test "a circle doesn't outlive its origin" {
+  var network = network_of([:claim, :report, :report, :origin], [(0, 1), (1, 2), (2, 1), (2, 3)])
+  expect network.retract(3) == [Impact { claim_node: 0, lost: [3], standing_count: 0 }]
+  expect network.origins(0).is_empty()
+}
+
+test "a separate trail to the same origin keeps it standing" {
+  var network = network_of([:claim, :report, :report, :origin], [(0, 1), (0, 2), (1, 3), (2, 3)])
+  expect network.retract(1) == [Impact { claim_node: 0, lost: [], standing_count: 1 }]
+  expect network.trails(0) == [Trail { origin: 3, nodes: [0, 2, 3] }]
+  expect network.retract(2) == [Impact { claim_node: 0, lost: [3], standing_count: 0 }]
+}
+
+test "a retraction doesn't reach through an earlier one" {
+  var network = network_of([:claim, :report, :origin], [(0, 1), (1, 2)])
+  network.mark_retracted(1)
+  expect network.retract(1).is_empty() and network.retract(2).is_empty()
+}

@@ -37,6 +37,13 @@ pub spec fn leads(links: [List<Size>], is_blocked: [Bool], from: Size, to: Size)
   any route: Route { is_trail(links, is_blocked, route.nodes, from, to) }
 }
 
+// Each has the other's links, turned around.
+pub spec fn are_mirrored(links: [List<Size>], back_links: [List<Size>]) -> Bool {
+  every a: Size {
+    every b: Size { is_link(links, a, b) == is_link(back_links, b, a) }
+  }
+}
+
 // What a search found. `nodes` is nearest first, and `nodes[i]` was reached from
 // `nodes[parents[i]]`.
 pub type Reach { pub readonly nodes: List<Size>, parents: List<Size> }

@@ -70,3 +70,86 @@ proof fn expanded_has_all(
     prove every i in 0..route.nodes.size { nodes.has(route.nodes[i]) }
   }
 }
+
+pub proof fn trails_join(links: [List<Size>], is_blocked: [Bool], from: Size, via: Size, to: Size) {
+  require leads(links, is_blocked, from, via), leads(links, is_blocked, via, to)
+  claim leads(links, is_blocked, from, to)
+
+  prove every route: Route {
+    if is_trail(links, is_blocked, route.nodes, via, to) { leads(links, is_blocked, from, to) }
+  } by {
+    leads_along(links, is_blocked, from, route, route.nodes.size - 1)
+  }
+}
+
+// Whatever leads to the start of a trail leads to each node on it.
+proof fn leads_along(links: [List<Size>], is_blocked: [Bool], from: Size, route: Route, at: Int) {
+  require 0 <= at < route.nodes.size, leads(links, is_blocked, from, route.nodes[0])
+  require is_trail(
+    links,
+    is_blocked,
+    route.nodes,
+    route.nodes[0],
+    route.nodes[route.nodes.size - 1],
+  )
+  claim leads(links, is_blocked, from, route.nodes[at])
+  decreases at
+
+  if at > 0 {
+    leads_along(links, is_blocked, from, route, at - 1)
+    one_more_link(links, is_blocked, from, route.nodes[at - 1], route.nodes[at])
+  }
+}
+
+pub proof fn mirror_leads_back(
+  links: [List<Size>],
+  back_links: [List<Size>],
+  is_blocked: [Bool],
+  from: Size,
+  to: Size,
+) {
+  require are_mirrored(links, back_links)
+  claim leads(links, is_blocked, from, to) == leads(back_links, is_blocked, to, from)
+
+  prove every route: Route {
+    if is_trail(links, is_blocked, route.nodes, from, to) {
+      leads(back_links, is_blocked, to, from)
+    }
+  } by {
+    trail_leads(back_links, is_blocked, Route { nodes: route.nodes.reversed() }, to, from)
+  }
+
+  prove every route: Route {
+    if is_trail(back_links, is_blocked, route.nodes, to, from) {
+      leads(links, is_blocked, from, to)
+    }
+  } by {
+    trail_leads(links, is_blocked, Route { nodes: route.nodes.reversed() }, from, to)
+  }
+}
+
+// If blocking a node cuts one node off from another, the way between them went through it.
+pub proof fn blocking_cuts_through(
+  links: [List<Size>],
+  is_blocked: [Bool],
+  node: Size,
+  from: Size,
+  to: Size,
+) {
+  require node < is_blocked.size, leads(links, is_blocked, from, to)
+  require not leads(links, is_blocked.with_item_at(node, true), from, to)
+  claim leads(links, is_blocked, from, node) and leads(links, is_blocked, node, to)
+
+  prove every route: Route {
+    if is_trail(links, is_blocked, route.nodes, from, to) {
+      leads(links, is_blocked, from, node) and leads(links, is_blocked, node, to)
+    }
+  } by {
+    if route.nodes.find(node) is some(at) {
+      trail_leads(links, is_blocked, Route { nodes: route.nodes[..at + 1] }, from, node)
+      trail_leads(links, is_blocked, Route { nodes: route.nodes[at..] }, node, to)
+    } else {
+      trail_leads(links, is_blocked.with_item_at(node, true), route, from, to)
+    }
+  }
+}
