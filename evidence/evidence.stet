@@ -1,3 +1,189 @@
-// Traces claims to their independent origins.
+// Traces claims to their independent origins, and carries retractions through chains of citations,
+// including circular ones.
+//
+//     var graph = evidence.Graph.new()
+//     graph.add(:claim, "cracks", "The bridge has cracks")
+//     graph.add(:report, "herald")
+//     graph.add(:origin, "memo", "The engineer's memo")
+//     graph.cite("cracks", "herald")
+//     graph.cite("herald", "memo")
+//     count = graph.origins("cracks").size   // 1
 
 pub module
+
+import ./network { Network }
+import ./walk
+
+// A claim is a statement to check. An origin is firsthand, such as an interview or a document. A
+// report passes on what it cites. Reports and origins are both called sources.
+pub type Kind = network.Kind
+
+pub data Record { kind: Kind, description: Text, is_retracted: Bool }
+
+// Each of `ids` cites the next. The first is the record that was asked about, and the last is
+// `origin`.
+pub data Trail { origin: Text, ids: List<Text> }
+
+// Why a call was refused. Each case holds the id at fault. A refused call changes nothing.
+pub type Problem = unknown_id(Text) | duplicate_id(Text) | origin_cites(Text) | claim_is_cited(Text)
+
+Problem is Shown {
+  fn text(self) -> Text {
+    match self {
+      :unknown_id(id) => "no record has the id '{id}'"
+      :duplicate_id(id) => "the id '{id}' is already in use"
+      :origin_cites(id) => "'{id}' is a firsthand origin, so it can't cite anything"
+      :claim_is_cited(id) => "'{id}' is a claim, so it can't be cited: a claim cites what backs it"
+    }
+  }
+}
+
+// A record's position in `descriptions` is its number in `network`. Records are never removed.
+pub type Graph { descriptions: Map<Text, Text>, network: Network }
+  claim @descriptions.size == @network.kinds.size
+
+pub spec fn Graph.has(self, id: Str) -> Bool { @descriptions.has(id) }
+
+pub spec fn Graph.is_kind(self, id: Str, kind: Kind) -> Bool {
+  @descriptions.position(id) is some(node) and @network.is_kind(node, kind)
+}
+
+pub spec fn Graph.is_standing(self, id: Str) -> Bool {
+  @descriptions.position(id) is some(node) and walk.is_open(@network.is_retracted, node)
+}
+
+pub spec fn Graph.has_citation(self, from: Str, to: Str) -> Bool {
+  @descriptions.position(from) is some(a)
+    and @descriptions.position(to) is some(b)
+    and @network.has_citation(a, b)
+}
+
+pub spec fn Graph.has_same_citations(self, other: Graph) -> Bool {
+  every from: Text {
+    every to: Text { @has_citation(from, to) == other.has_citation(from, to) }
+  }
+}
+
+// A trail of citations leads from the record to this origin, and nothing on it has been retracted.
+pub spec fn Graph.supports(self, origin: Str, id: Str) -> Bool {
+  @descriptions.position(origin) is some(to)
+    and @descriptions.position(id) is some(from)
+    and @network.supports(to, from)
+}
+
+pub spec fn Graph.is_trail(self, trail: Trail, id: Str) -> Bool {
+  trail.ids.size > 0
+    and trail.ids[0] == id
+    and trail.ids[trail.ids.size - 1] == trail.origin
+    and @is_kind(trail.origin, :origin)
+    and (every step in trail.ids { @is_standing(step) })
+    and (every i in 1..trail.ids.size { @has_citation(trail.ids[i - 1], trail.ids[i]) })
+}
+
+pub fn Graph.new() -> Graph {
+  claim every id: Text { not result.has(id) }
+
+  Graph { descriptions: Map(), network: Network.new() }
+}
+
+// Adds a record. Its id can be any text that no other record has, and is compared exactly.
+pub fn Graph.add(edit self, kind: Kind, id: Str, description: Str = "") fails Problem {
+  claim fails == (old self).has(id)
+  claim if fails { identical(self, old self) } else { @is_kind(id, kind) and @is_standing(id) }
+  claim @has_same_citations(old self)
+  claim every other: Text { other == id or @get(other) == (old self).get(other) }
+
+  if @descriptions.has(id) { fail :duplicate_id(id) }
+  @descriptions[id] = description
+  _ = @network.add(kind)
+}
+
+// Records that a claim or a report cites a source. Citing it again changes no answer.
+pub fn Graph.cite(edit self, from: Str, to: Str) fails Problem {
+  claim succeeds
+    == (@has(from) and @has(to) and not @is_kind(from, :origin) and not @is_kind(to, :claim))
+  claim if fails { identical(self, old self) }
+  claim every id: Text { @get(id) == (old self).get(id) }
+  claim if succeeds {
+    every a: Text {
+      every b: Text {
+        @has_citation(a, b) == ((old self).has_citation(a, b) or (a == from and b == to))
+      }
+    }
+  }
+
+  citing = @number(from)
+  cited = @number(to)
+
+  // An origin that repeats another would be counted as a second witness.
+  if @network.kinds[citing] == :origin { fail :origin_cites(from) }
+
+  // This is most likely a citation that's written backward, which would lose the claim its support.
+  if @network.kinds[cited] == :claim { fail :claim_is_cited(to) }
+  @network.cite(citing, cited)
+}
+
+pub fn Graph.get(self, id: Str) -> Record? {
+  node = try @descriptions.position(id)
+  Record {
+    kind: @network.kinds[node],
+    description: @descriptions.value_at(node),
+    is_retracted: @network.is_retracted[node],
+  }
+}
+
+// Returns the ids of all the records of one kind, in the order that they were added.
+pub fn Graph.ids(self, kind: Kind) -> List<Text> {
+  var ids = List<Text>()
+  for node, each_kind in @network.kinds {
+    if each_kind == kind { ids.push(@id(node)) }
+  }
+
+  ids
+}
+
+// Returns the independent origins that still stand behind a claim, or any other record, nearest
+// first. The list's size is the number of witnesses.
+pub fn Graph.origins(self, id: Str) -> List<Text> fails Problem {
+  claim succeeds == @has(id)
+  claim if succeeds {
+    every origin: Text { result.has(origin) == @supports(origin, id) }
+  }
+
+  claim if succeeds { are_distinct(result) }
+
+  @ids_of(@network.origins(@number(id)))
+}
+
+// Returns a shortest standing trail to each of a record's origins, nearest first.
+pub fn Graph.trails(self, id: Str) -> List<Trail> fails Problem {
+  claim succeeds == @has(id)
+  claim if succeeds {
+    every trail in result { @is_trail(trail, id) }
+  }
+
+  claim if succeeds {
+    every origin: Text {
+      result.any(trail => trail.origin == origin) == @supports(origin, id)
+    }
+  }
+
+  claim if succeeds { are_distinct(result.map(trail => trail.origin)) }
+
+  @network.trails(@number(id))
+    .map(trail => Trail { origin: @id(trail.origin), ids: @ids_of(trail.nodes) })
+}
+
+pub spec fn are_distinct(ids: [Text]) -> Bool {
+  every j in 0..ids.size {
+    every i in 0..j { ids[i] != ids[j] }
+  }
+}
+
+fn Graph.number(self, id: Str) -> Size fails Problem {
+  @descriptions.position(id) else fail :unknown_id(id)
+}
+
+fn Graph.id(self, node: Size) -> Text { @descriptions.key_at(node) }
+
+fn Graph.ids_of(self, nodes: [Size]) -> List<Text> { nodes.map(node => @id(node)) }

@@ -16,10 +16,10 @@ pub data Trail { origin: Size, nodes: List<Size> }
 pub data Impact { claim_node: Size, lost: List<Size>, standing_count: Size }
 
 pub type Network {
-  pub readonly kinds: List<Kind> = [],
-  pub readonly is_retracted: List<Bool> = [],
-  pub readonly cites: List<List<Size>> = [],
-  cited_by: List<List<Size>> = [],
+  pub readonly kinds: List<Kind>,
+  pub readonly is_retracted: List<Bool>,
+  pub readonly cites: List<List<Size>>,
+  cited_by: List<List<Size>>,
 }
   claim @is_retracted.size == @kinds.size and @cites.size == @kinds.size
   claim @cited_by.size == @kinds.size and walk.are_mirrored(@cites, @cited_by)
@@ -36,6 +36,10 @@ pub spec fn Network.has_citation(self, from: Size, to: Size) -> Bool {
 // and nothing on that trail has been retracted.
 pub spec fn Network.supports(self, origin: Size, node: Size) -> Bool {
   @is_kind(origin, :origin) and walk.leads(@cites, @is_retracted, node, origin)
+}
+
+pub fn Network.new() -> Network {
+  Network { kinds: [], is_retracted: [], cites: [], cited_by: [] }
 }
 
 // Adds a record that cites nothing yet, and returns its number.

@@ -1,5 +1,5 @@
 fn network_of(kinds: [Kind], citations: [(Size, Size)]) -> Network {
-  var network = Network {}
+  var network = Network.new()
   for kind in kinds { _ = network.add(kind) }
   for (from, to) in citations { network.cite(from, to) }
   network

@@ -1,0 +1,59 @@
+// Five articles back the claim "cracks", and all of them go back to the origin "tip".
+fn rumor() -> Graph {
+  var graph = Graph.new()
+  graph.add(:claim, "cracks", "The bridge has cracks")
+  graph.add(:origin, "tip")
+  for article in ["a", "b", "c", "d", "e"] {
+    graph.add(:report, article)
+    graph.cite("cracks", article)
+  }
+
+  for (from, to) in [("a", "b"), ("b", "c"), ("c", "a"), ("c", "tip"), ("d", "tip"), ("e", "d")] {
+    graph.cite(from, to)
+  }
+
+  graph
+}
+
+test "five articles that repeat one rumor are one source" {
+  expect rumor().origins("cracks") == ["tip"]
+  expect rumor().trails("cracks") == [Trail { origin: "tip", ids: ["cracks", "c", "tip"] }]
+}
+
+test "five articles with a witness each are five sources" {
+  var graph = Graph.new()
+  graph.add(:claim, "cracks")
+  for n in 1..=5 {
+    graph.add(:report, "article{n}")
+    graph.add(:origin, "witness{n}")
+    graph.cite("cracks", "article{n}")
+    graph.cite("article{n}", "witness{n}")
+  }
+
+  expect graph.origins("cracks") == ["witness1", "witness2", "witness3", "witness4", "witness5"]
+}
+
+test "a source can be traced too" {
+  expect rumor().trails("a") == [Trail { origin: "tip", ids: ["a", "b", "c", "tip"] }]
+  expect rumor().trails("tip") == [Trail { origin: "tip", ids: ["tip"] }]
+}
+
+test "records can be read back" {
+  graph = rumor()
+  expect graph.get("cracks")
+    == Record { kind: :claim, description: "The bridge has cracks", is_retracted: false }
+  expect graph.get("Cracks") is none
+  expect graph.ids(:report) == ["a", "b", "c", "d", "e"]
+}
+
+test "a mistake is refused, and changes nothing" {
+  var graph = rumor()
+  expect graph.add(:origin, "a") fails :duplicate_id("a")
+  expect graph.cite("x", "a") fails :unknown_id("x")
+  expect graph.cite("a", "x") fails :unknown_id("x")
+  expect graph.cite("tip", "a") fails :origin_cites("tip")
+  expect graph.cite("a", "cracks") fails :claim_is_cited("cracks")
+  expect graph.origins("x") fails :unknown_id("x")
+  expect graph.trails("x") fails :unknown_id("x")
+  expect graph == rumor()
+}
