@@ -8,6 +8,7 @@
 //     graph.cite("cracks", "herald")
 //     graph.cite("herald", "memo")
 //     count = graph.origins("cracks").size   // 1
+//     retraction = graph.retract("memo")      // "cracks" is affected, and has no origin left.
 
 pub module
 
@@ -24,8 +25,21 @@ pub data Record { kind: Kind, description: Text, is_retracted: Bool }
 // `origin`.
 pub data Trail { origin: Text, ids: List<Text> }
 
+// A claim that a retraction cost some origins, and the number that still stand behind it.
+pub data Loss { claim_id: Text, lost: List<Text>, standing_count: Size }
+
+// `affected` has the claims that lost an origin. `unharmed` has the others whose citations led to
+// the source. Both are in the order that the claims were added.
+pub data Retraction { affected: List<Loss>, unharmed: List<Text> }
+
 // Why a call was refused. Each case holds the id at fault. A refused call changes nothing.
-pub type Problem = unknown_id(Text) | duplicate_id(Text) | origin_cites(Text) | claim_is_cited(Text)
+pub type Problem =
+  | unknown_id(Text)
+  | duplicate_id(Text)
+  | origin_cites(Text)
+  | claim_is_cited(Text)
+  | not_a_source(Text)
+  | already_retracted(Text)
 
 Problem is Shown {
   fn text(self) -> Text {
@@ -34,6 +48,8 @@ Problem is Shown {
       :duplicate_id(id) => "the id '{id}' is already in use"
       :origin_cites(id) => "'{id}' is a firsthand origin, so it can't cite anything"
       :claim_is_cited(id) => "'{id}' is a claim, so it can't be cited: a claim cites what backs it"
+      :not_a_source(id) => "'{id}' is a claim, and only a report or an origin can be retracted"
+      :already_retracted(id) => "'{id}' has already been retracted"
     }
   }
 }
@@ -174,6 +190,66 @@ pub fn Graph.trails(self, id: Str) -> List<Trail> fails Problem {
     .map(trail => Trail { origin: @id(trail.origin), ids: @ids_of(trail.nodes) })
 }
 
+// Retracts a report or an origin for good, and returns what that did to the claims. It takes one
+// search for each claim that led to the source. A second retraction is refused, since an empty
+// answer would suggest that the source had never mattered.
+pub fn Graph.retract(edit self, source: Str) -> Retraction fails Problem {
+  claim succeeds == ((old self).is_standing(source) and not @is_kind(source, :claim))
+  claim if fails { identical(self, old self) } else { @only_retracts(source, old self) }
+
+  // A claim is listed as affected, with an origin, exactly when it has lost that origin.
+  claim if succeeds {
+    every id: Text {
+      every origin: Text {
+        result.affected.any(loss => loss.claim_id == id and loss.lost.has(origin))
+          == (@is_kind(id, :claim)
+            and (old self).supports(origin, id)
+            and not @supports(origin, id))
+      }
+    }
+  }
+
+  claim if succeeds {
+    every loss in result.affected { not loss.lost.is_empty() }
+  }
+
+  node = @source_number(source)
+  if @network.is_retracted[node] { fail :already_retracted(source) }
+  impacts = @network.retract(node)
+  affected = impacts.filter(impact => not impact.lost.is_empty()).map(impact => @loss(impact))
+  unharmed = impacts.filter(impact => impact.lost.is_empty()).map(impact => @id(impact.claim_node))
+
+  prove every impact in impacts {
+    every origin in impact.lost {
+      affected.any(
+        loss => loss.claim_id == @descriptions.key_at(impact.claim_node)
+          and loss.lost.has(@descriptions.key_at(origin))
+      )
+    }
+  }
+
+  Retraction { affected, unharmed }
+}
+
+// Retracts a source, if it's still standing, without working out which claims that affects. It
+// takes constant time, so it suits loading retractions that are already known.
+pub fn Graph.mark_retracted(edit self, source: Str) fails Problem {
+  claim succeeds == (@has(source) and not @is_kind(source, :claim))
+  claim if fails { identical(self, old self) } else { @only_retracts(source, old self) }
+
+  @network.mark_retracted(@source_number(source))
+}
+
+// The source is retracted, and everything else is as it was.
+pub spec fn Graph.only_retracts(self, source: Str, earlier: Graph) -> Bool {
+  identical(@descriptions, earlier.descriptions)
+    and @network.kinds == earlier.network.kinds
+    and @has_same_citations(earlier)
+    and every id: Text {
+      @is_standing(id) == (earlier.is_standing(id) and id != source)
+    }
+}
+
 pub spec fn are_distinct(ids: [Text]) -> Bool {
   every j in 0..ids.size {
     every i in 0..j { ids[i] != ids[j] }
@@ -182,6 +258,20 @@ pub spec fn are_distinct(ids: [Text]) -> Bool {
 
 fn Graph.number(self, id: Str) -> Size fails Problem {
   @descriptions.position(id) else fail :unknown_id(id)
+}
+
+fn Graph.source_number(self, id: Str) -> Size fails Problem {
+  node = @number(id)
+  if @network.kinds[node] == :claim { fail :not_a_source(id) }
+  node
+}
+
+fn Graph.loss(self, impact: network.Impact) -> Loss {
+  Loss {
+    claim_id: @id(impact.claim_node),
+    lost: @ids_of(impact.lost),
+    standing_count: impact.standing_count,
+  }
 }
 
 fn Graph.id(self, node: Size) -> Text { @descriptions.key_at(node) }

@@ -55,5 +55,32 @@ test "a mistake is refused, and changes nothing" {
   expect graph.cite("a", "cracks") fails :claim_is_cited("cracks")
   expect graph.origins("x") fails :unknown_id("x")
   expect graph.trails("x") fails :unknown_id("x")
+  expect graph.retract("x") fails :unknown_id("x")
+  expect graph.retract("cracks") fails :not_a_source("cracks")
+  expect graph.mark_retracted("cracks") fails :not_a_source("cracks")
   expect graph == rumor()
+}
+
+test "a circle can't keep a claim alive once its origin is retracted" {
+  var graph = rumor()
+  loss = Loss { claim_id: "cracks", lost: ["tip"], standing_count: 0 }
+  expect graph.retract("tip") == Retraction { affected: [loss], unharmed: [] }
+  expect graph.origins("cracks").is_empty()
+  expect graph.retract("tip") fails :already_retracted("tip")
+}
+
+test "a claim keeps an origin until its last trail there is cut" {
+  var graph = rumor()
+  expect graph.retract("c") == Retraction { affected: [], unharmed: ["cracks"] }
+  expect graph.trails("cracks") == [Trail { origin: "tip", ids: ["cracks", "d", "tip"] }]
+  expect graph.retract("d").affected
+    == [Loss { claim_id: "cracks", lost: ["tip"], standing_count: 0 }]
+}
+
+test "citing a source after its retraction gives no support" {
+  var graph = rumor()
+  graph.mark_retracted("d")
+  graph.add(:claim, "closure")
+  graph.cite("closure", "d")
+  expect graph.origins("closure").is_empty()
 }
