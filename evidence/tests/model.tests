@@ -1,0 +1,127 @@
+// Compares the library with a slow model that's written from the spec, and shares no code with it.
+
+import evidence { Graph, Kind, Loss, Retraction }
+import random
+
+// There are few records, so that routes often meet and go in circles.
+table Name | kind: Kind {
+  c1       | :claim
+  c2       | :claim
+  r1       | :report
+  r2       | :report
+  r3       | :report
+  r4       | :report
+  r5       | :report
+  o1       | :origin
+  o2       | :origin
+  o3       | :origin
+}
+
+type Step = cite(Name, Name) | retract(Name) | mark_retracted(Name)
+
+data Model { citations: List<(Name, Name)> = [], retracted: List<Name> = [] }
+
+// The fewest citations from one record to another, by trying one more of them in each round.
+fn Model.distance(self, from: Name, to: Name) -> Int? {
+  var ends: List<Name> = [from]
+  for length in 0..Name.all.size {
+    ends.retain(end => not @retracted.has(end))
+    if ends.has(to) { return length }
+    ends = Name.all.filter(next => ends.any(end => @citations.has((end, next))))
+  }
+
+  none
+}
+
+fn Model.origins(self, name: Name) -> List<Text> {
+  Name.all
+    .filter(each => each.kind == :origin and @distance(name, each) is not none)
+    .map(each => "{each.name}")
+}
+
+fn Model.retract(edit self, source: Name) -> Retraction {
+  earlier = copy self
+  @retracted.push(source)
+  var retraction = Retraction { affected: [], unharmed: [] }
+  for name in Name.all.filter(each => each.kind == :claim) {
+    standing = @origins(name)
+    lost = earlier.origins(name).filter(origin => not standing.has(origin))
+    if not lost.is_empty() {
+      retraction.affected.push(Loss { claim_id: name.name, lost, standing_count: standing.size })
+    } else if earlier.distance(name, source) is not none {
+      retraction.unharmed.push(name.name)
+    }
+  }
+
+  retraction
+}
+
+fn take_step(edit graph: Graph, edit model: Model, step: Step) {
+  match step {
+    :cite(from, to) => if from.kind == :origin {
+      expect graph.cite(from.name, to.name) fails :origin_cites(_)
+    } else if to.kind == :claim {
+      expect graph.cite(from.name, to.name) fails :claim_is_cited(_)
+    } else {
+      graph.cite(from.name, to.name)
+      model.citations.push((from, to))
+    }
+    :retract(source) => if source.kind == :claim {
+      expect graph.retract(source.name) fails :not_a_source(_)
+    } else if model.retracted.has(source) {
+      expect graph.retract(source.name) fails :already_retracted(_)
+    } else {
+      var retraction = graph.retract(source.name)
+      for edit loss in retraction.affected { loss.lost.sort() }
+      expect retraction == model.retract(source)
+    }
+    :mark_retracted(source) => if source.kind == :claim {
+      expect graph.mark_retracted(source.name) fails :not_a_source(_)
+    } else {
+      graph.mark_retracted(source.name)
+      model.retracted.push(source)
+    }
+  }
+}
+
+fn named(id: Str) -> Name {
+  Name.from_name(id) else panic("the graph only has these names")
+}
+
+fn expect_same_support(graph: Graph, model: Model, name: Name) {
+  trails = graph.trails(name.name)
+  expect graph.origins(name.name).sorted() == model.origins(name)
+  expect graph.origins(name.name) == trails.map(trail => trail.origin)
+  expect trails.map(trail => trail.ids.size).is_sorted()
+  for trail in trails {
+    names = trail.ids.map(id => named(id))
+    expect names.first() == name and names.last() == named(trail.origin)
+    expect model.distance(name, named(trail.origin)) == names.size - 1
+    expect not names.any(each => model.retracted.has(each))
+    for i in 1..names.size { expect model.citations.has((names[i - 1], names[i])) }
+  }
+}
+
+fn expect_same_answers(steps: [Step]) {
+  var graph = Graph.new(), model = Model {}
+  for name in Name.all { graph.add(name.kind, name.name) }
+  for step in steps {
+    take_step(edit graph, edit model, step)
+    for name in [Name.c1, Name.c2, Name.r1] { expect_same_support(graph, model, name) }
+  }
+}
+
+test "any calls give the model's answers" (steps: List<Step>) { expect_same_answers(steps) }
+
+// Generated steps tend to retract early, so these build a tangle first and then take it all apart.
+test "retracting a tangle source by source gives the model's answers" {
+  for seed in 0..200 {
+    var rng = random.new(u64(seed)), steps = List<Step>(), sources = copy Name.all[2..]
+    for _ in 0..6 + rng.below(18) {
+      steps.push(:cite(Name.all[rng.below(7)], sources[rng.below(sources.size)]))
+    }
+
+    rng.shuffle(edit sources)
+    expect_same_answers(steps + sources.map(source => Step.retract(source)))
+  }
+}
