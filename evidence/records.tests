@@ -1,0 +1,64 @@
+import ./evidence { Record }
+
+fn complaint(text: Str) -> Text {
+  _ = load(text) catch e { return "{e}" }
+  "none"
+}
+
+test "a line can name records that come later" {
+  graph = load("""
+    retract b
+    cite c -> a b
+    cite a -> x
+    cite b -> y
+
+      # The records
+    claim c
+    report a
+    report b
+    origin x
+    origin y
+    """)
+
+  expect graph.origins("c") == ["x"]
+  expect graph.get("b")?.is_retracted == true
+}
+
+test "a description is the rest of its line, and an id is any word" {
+  graph = load("\u{feff} origin\thttps://a.example/é#1   Ann's  \"notes\" # 2 \r\n")
+  expect graph.get("https://a.example/é#1")
+    == Record { kind: :origin, description: "Ann's  \"notes\" # 2", is_retracted: false }
+}
+
+test "each kind of line ending is read, and counts as one line" {
+  ending = each("\n", "\r\n", "\r")
+  expect load("# Claims{ending}claim a{ending}claim b").ids(:claim) == ["a", "b"]
+  expect load("claim a{ending}{ending}claim a") fails BadLine { number: 3, .. }
+}
+
+test "an empty file has no records" { expect load("").ids(:claim).is_empty() }
+
+table Wrong         | line: Str          | reason: Str {
+  keyword           | "Claim d"          | "expected claim, report, origin, cite or retract, but found 'Claim'"
+  no_id             | "report "          | "expected 'report ID DESCRIPTION'"
+  inline_citation   | "report s -> o"    | "expected 'cite ID -> SOURCE...'"
+  no_arrow          | "cite c r o"       | "expected 'cite ID -> SOURCE...'"
+  no_source         | "cite c ->"        | "expected 'cite ID -> SOURCE...'"
+  chain             | "cite c -> r -> o" | "no record has the id '->'"
+  bare_retract      | "retract"          | "expected 'retract SOURCE...'"
+  duplicate         | "origin r"         | "the id 'r' is already in use"
+  unknown_citer     | "cite x -> o"      | "no record has the id 'x'"
+  unknown_retracted | "retract r x"      | "no record has the id 'x'"
+  origin_cites      | "cite o -> r"      | "'o' is a firsthand origin, so it can't cite anything"
+  backward          | "cite r -> c"      | "'c' is a claim, so it can't be cited: a claim cites what backs it"
+  claim_retracted   | "retract c"        | "'c' is a claim, and only a report or an origin can be retracted"
+}
+
+test "a mistake is reported with its line" {
+  wrong = each(Wrong.all)
+  expect complaint("claim c\nreport r\norigin o\n{wrong.line}\n") == "line 4: {wrong.reason}"
+}
+
+test "any text either loads or is refused" (start: Text, rest: Text, wrong: Wrong) {
+  _ = complaint("claim c\nreport r\norigin o\n{start}{wrong.line}{rest}")
+}
