@@ -1,1 +1,47 @@
-fn main() {}
+// Loads a file of records, and answers one question about it. The file is only read.
+
+import cli
+import evidence
+import io
+import system
+import evidence/records
+import ./answers
+
+// Traces claims to their independent origins.
+data Options { command: Command }
+
+type Command =
+  | claims(file: cli.File)           // count the origins behind every claim
+  | trace(file: cli.File, id: Text)  // show the trail to each origin of a claim or a report
+
+Options is cli.Cli { command as "COMMAND" }
+
+fn load(file: cli.File) -> evidence.Graph { records.load(io.read_text(file.path())) }
+
+fn answer(command: Command) -> List<Text> {
+  match command {
+    :claims(file) => answers.claims(load(file))
+    :trace(file, id) => answers.trace(load(file), id)
+  }
+}
+
+fn report(exit_code: u8, message: Str) -> u8 {
+  io.report(exit_code, "evidence: {system.unquoted_line(message)}")
+}
+
+fn main() -> u8 {
+  options = cli.read<Options>("evidence") catch e { return cli.report(e) }
+  lines = answer(options.command) catch e {
+    return match e {
+      records.BadLine(line) => report(1, "{line}")
+      evidence.Problem(problem) => report(1, "{problem}")
+      io.Error(error) => report(2, "{error}")
+    }
+  }
+
+  io.with_stdout(add => add(answers.printable(lines))) catch e {
+    return report(3, "the output is incomplete: {e}")
+  }
+
+  0
+}

@@ -1,0 +1,39 @@
+// Words the library's answers for a person to read.
+
+import evidence { Graph }
+import printf
+
+// Every claim, with the number of origins that stand behind it.
+pub fn claims(graph: Graph) -> List<Text> {
+  graph.ids(:claim).map(id => "{label(graph, id)}: {origin_count(graph.origins(id).size)}")
+}
+
+// One record's origins, with the trail to each.
+pub fn trace(graph: Graph, id: Str) -> List<Text> {
+  trails = graph.trails(id)
+  var lines: List<Text> = ["{label(graph, id)}: {origin_count(trails.size)}"]
+  for trail in trails {
+    lines.push("  {label(graph, trail.origin)}")
+    lines.push("    {trail.ids.join(" -> ")}")
+  }
+
+  lines
+}
+
+// Records are written by other people, so they mustn't be able to control the terminal.
+pub fn printable(lines: [Text]) -> Text {
+  var output = ""
+  for line in lines {
+    output.add("{printf.replace_control_chars(line.replace("\t", " "))}\n")
+  }
+
+  output
+}
+
+fn label(graph: Graph, id: Str) -> Text {
+  record = graph.get(id) else panic("the graph has already accepted this id")
+  description = if record.description.is_empty() { "" } else { " ({record.description})" }
+  "{id}{description}{if record.is_retracted { " [retracted]" } else { "" }}"
+}
+
+fn origin_count(count: Int) -> Text { count.with_noun("independent origin", "independent origins") }

@@ -1,0 +1,71 @@
+// These tests run the real main on a simulated machine.
+
+import server/scenarios { CommandResult, run_command, write_file }
+
+const bridge: Str = embed "../demo/bridge.txt"
+
+fn with_tool(scene: fn()) {
+  scenarios.run(main, autostart: false, files: [("bridge", bridge)], scene)
+}
+
+fn prints(lines: Str) -> CommandResult { CommandResult { stdout: "{lines}\n" } }
+
+fn refuses(exit_code: u8, message: Str) -> CommandResult {
+  CommandResult { exit_code, stderr: "evidence: {message}\n" }
+}
+
+test "claims counts the origins of each claim" with scenarios {
+  expected = """
+    cracks (The bridge has cracks): 1 independent origin
+    closure (The bridge will close in May): 3 independent origins
+    bribe (The inspector took a bribe): 0 independent origins
+    """
+
+  with_tool(() => { expect run_command("claims bridge") == prints(expected) })
+}
+
+test "trace shows a trail to each origin" with scenarios {
+  expected = """
+    closure (The bridge will close in May): 3 independent origins
+      memo (The city engineer's memo)
+        closure -> memo
+      mayor (An interview with the mayor)
+        closure -> gazette -> mayor
+      tip (An anonymous forum post)
+        closure -> radio -> courier -> herald -> wiki -> blog -> tip
+    """
+
+  with_tool(() => {
+    expect run_command("trace bridge closure") == prints(expected)
+  })
+}
+
+test "a retraction in the file is applied" with scenarios {
+  with_tool(() => {
+    write_file("later", "{bridge}retract blog\n")
+    expect run_command("trace later cracks")
+      == prints("cracks (The bridge has cracks): 0 independent origins")
+    expect run_command("trace later blog")
+      == prints("blog (The Roadwatch blog) [retracted]: 0 independent origins")
+  })
+}
+
+test "a record can't send escapes to the terminal" with scenarios {
+  with_tool(() => {
+    write_file("odd", "claim a\u{1b}[2J one\ttwo\nclaim b")
+    expect run_command("claims odd")
+      == prints("a\u{fffd}[2J (one two): 0 independent origins\nb: 0 independent origins")
+    write_file("odd", "retract \u{1b}[2J")
+    expect not run_command("claims odd").stderr.contains("\u{1b}")
+  })
+}
+
+test "each failure has a message and an exit code" with scenarios {
+  with_tool(() => {
+    write_file("bad", "claim a\ncite a -> b\n")
+    expect run_command("claims bad") == refuses(1, "line 2: no record has the id 'b'")
+    expect run_command("trace bridge x") == refuses(1, "no record has the id 'x'")
+    expect run_command("claims missing") == refuses(2, "\"missing\": no such file or folder")
+    expect run_command("trace bridge").exit_code == 2
+  })
+}
