@@ -1,6 +1,6 @@
 // Words the library's answers for a person to read.
 
-import evidence { Graph }
+import evidence { Graph, Retraction }
 import printf
 
 // Every claim, with the number of origins that stand behind it.
@@ -17,6 +17,36 @@ pub fn trace(graph: Graph, id: Str) -> List<Text> {
     lines.push("    {trail.ids.join(" -> ")}")
   }
 
+  lines
+}
+
+// Retracts the sources one after another, and says what each does to the claims.
+pub fn retract(take graph: Graph, sources: [Text]) -> List<Text> {
+  var lines = List<Text>()
+  for source in sources {
+    retraction = graph.retract(source)
+    lines.append(describe(source, retraction))
+  }
+
+  lines.push("The file is unchanged. To make this last, add the line: retract {sources.join(" ")}")
+  lines
+}
+
+fn describe(source: Str, retraction: Retraction) -> List<Text> {
+  var lines: List<Text> = [
+    "Retracting {source} affects {retraction.affected.size.with_noun("claim", "claims")}.",
+  ]
+  for loss in retraction.affected {
+    left = if loss.standing_count == 0 {
+      "is now unsupported"
+    } else {
+      "has {origin_count(loss.standing_count)} left"
+    }
+
+    lines.push("  {loss.claim_id} loses {loss.lost.join(", ")}, and {left}")
+  }
+
+  for id in retraction.unharmed { lines.push("  {id} led to {source}, but loses no origin") }
   lines
 }
 

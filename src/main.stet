@@ -11,8 +11,11 @@ import ./answers
 data Options { command: Command }
 
 type Command =
-  | claims(file: cli.File)           // count the origins behind every claim
+  | claims(file: cli.File)  // count the origins behind every claim
   | trace(file: cli.File, id: Text)  // show the trail to each origin of a claim or a report
+  | retract(file: cli.File, source: Sources)  // show which claims a retraction affects
+
+type Sources = List<Text> where it.size > 0
 
 Options is cli.Cli { command as "COMMAND" }
 
@@ -22,6 +25,7 @@ fn answer(command: Command) -> List<Text> {
   match command {
     :claims(file) => answers.claims(load(file))
     :trace(file, id) => answers.trace(load(file), id)
+    :retract(file, sources) => answers.retract(load(file), sources)
   }
 }
 

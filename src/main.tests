@@ -1,6 +1,6 @@
 // These tests run the real main on a simulated machine.
 
-import server/scenarios { CommandResult, run_command, write_file }
+import server/scenarios { CommandResult, read_file, run_command, write_file }
 
 const bridge: Str = embed "../demo/bridge.txt"
 
@@ -40,6 +40,35 @@ test "trace shows a trail to each origin" with scenarios {
   })
 }
 
+test "retract lists the affected claims, and leaves the file alone" with scenarios {
+  expected = """
+    Retracting tip affects 2 claims.
+      cracks loses tip, and is now unsupported
+      closure loses tip, and has 2 independent origins left
+    The file is unchanged. To make this last, add the line: retract tip
+    """
+
+  with_tool(() => {
+    expect run_command("retract bridge tip") == prints(expected)
+    expect read_file("bridge") == bridge
+  })
+}
+
+test "several sources are retracted in turn" with scenarios {
+  expected = """
+    Retracting radio affects 1 claim.
+      closure loses tip, and has 2 independent origins left
+      cracks led to radio, but loses no origin
+    Retracting gazette affects 1 claim.
+      closure loses mayor, and has 1 independent origin left
+    The file is unchanged. To make this last, add the line: retract radio gazette
+    """
+
+  with_tool(() => {
+    expect run_command("retract bridge radio gazette") == prints(expected)
+  })
+}
+
 test "a retraction in the file is applied" with scenarios {
   with_tool(() => {
     write_file("later", "{bridge}retract blog\n")
@@ -66,6 +95,8 @@ test "each failure has a message and an exit code" with scenarios {
     expect run_command("claims bad") == refuses(1, "line 2: no record has the id 'b'")
     expect run_command("trace bridge x") == refuses(1, "no record has the id 'x'")
     expect run_command("claims missing") == refuses(2, "\"missing\": no such file or folder")
+    expect run_command("retract bridge tip tip") == refuses(1, "'tip' has already been retracted")
+    expect run_command("retract bridge").exit_code == 2
     expect run_command("trace bridge").exit_code == 2
   })
 }
