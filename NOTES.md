@@ -18,4 +18,18 @@
 4. Each origin that's counted comes with a trail that I can follow, citation by citation.
 5. A retraction tells me every claim that lost an origin, and which ones it lost, and names no
    other claim as affected.
-6. A mistake in my records is refused and pointed out. It never quietly changes an answer.
+6. An entry that can't be right, such as a citation of an id that doesn't exist, is refused and
+   pointed out. It's never skipped.
+
+## Other rules
+- Ids are compared exactly, and origins with different ids are taken to be independent. One
+  interview that's recorded under two ids counts twice.
+- A retraction is for good. A later citation of that source is accepted, and gives no support.
+- Repeating a citation, or a `retract` line in a file, changes nothing. `retract`, as a call or a
+  command, refuses a source that's already retracted.
+- Any record can be traced. A standing origin is its own one origin, and a retracted source has none.
+- Among equally short trails, the citation that was recorded first wins.
+- A retraction lists claims in the order that they were added.
+- In a file, a description can't begin with `->`, since that was meant as a citation.
+- The command prints a record's tabs as spaces, and its other control characters as U+FFFD.
+- If one of several sources can't be retracted, the command prints only that error.

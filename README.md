@@ -1,3 +1,106 @@
 # evidence
-A library for fact-checkers that traces claims to their independent origins, and carries
-retractions through chains of citations, including circular ones.
+A library for fact-checkers, with a small command. It tells you whether five articles behind a claim
+are five witnesses or one rumor repeated, and what's left when a source is retracted.
+
+There are three kinds of record. A **claim** is a statement to check. An **origin** is firsthand,
+such as an interview or a document. A **report** passes on what it cites. Claims and reports cite
+reports and origins. An origin counts for a claim, once, if a trail of citations leads from the
+claim to it with nothing retracted on the way.
+
+## The command
+`stet build` writes it to tmp/main.
+
+    $ tmp/main claims demo/bridge.txt
+    cracks (The bridge has cracks): 1 independent origin
+    closure (The bridge will close in May): 3 independent origins
+    bribe (The inspector took a bribe): 0 independent origins
+
+    $ tmp/main trace demo/bridge.txt cracks
+    cracks (The bridge has cracks): 1 independent origin
+      tip (An anonymous forum post)
+        cracks -> blog -> tip
+
+    $ tmp/main retract demo/bridge.txt tip
+    Retracting tip affects 2 claims.
+      cracks loses tip, and is now unsupported
+      closure loses tip, and has 2 independent origins left
+    The file is unchanged. To make this last, add the line: retract tip
+
+`retract` takes several sources too, and applies them in turn. The exit code is 1 for a mistake in
+the records or an id that's refused, 2 for a bad command line or an unreadable file, and 3 if output
+was lost.
+
+The file is UTF-8, with one entry on each line, in any order. An id is any word, such as a URL, and
+the description after it is optional. Read `->` as "cites".
+
+    # A comment has a line to itself.
+    claim   cracks  The bridge has cracks
+    report  herald  The Herald, 3 March
+    origin  memo    The engineer's memo
+    cite    cracks -> herald memo
+    cite    herald -> memo
+    retract herald
+
+## The library
+Add it to your project with `stet add path/to/evidence checks/evidence`, where the path is that of
+the evidence/ folder here.
+
+    import checks/evidence
+
+    fn main() {
+      var graph = evidence.Graph.new()
+      graph.add(:claim, "cracks", "The bridge has cracks")
+      graph.add(:report, "herald")
+      graph.add(:report, "courier")
+      graph.add(:origin, "tip", "An anonymous forum post")
+      graph.cite("cracks", "herald")
+      graph.cite("cracks", "courier")
+      graph.cite("courier", "herald")
+      graph.cite("herald", "tip")
+
+      Console.print("{graph.origins("cracks").size}")  // 1
+      for trail in graph.trails("cracks") {
+        Console.print(trail.ids.join(" -> "))  // cracks -> herald -> tip
+      }
+
+      for loss in graph.retract("tip").affected {
+        Console.print("{loss.claim_id} has {loss.standing_count} left")  // cracks has 0 left
+      }
+    }
+
+| Call | What it does |
+|-|-|
+| `add(kind, id, description)` | Adds a record. |
+| `cite(from, to)` | Records that a claim or a report cites a source. |
+| `origins(id)` | Lists the independent origins that still stand, nearest first. |
+| `trails(id)` | Gives a shortest standing trail to each of them. |
+| `retract(source)` | Retracts it, and lists the claims that lost origins (`affected`), and those that led to it but lost none (`unharmed`). |
+| `mark_retracted(source)` | Retracts it without working out those lists. |
+| `get(id)`, `ids(kind)` | Read records back. |
+| `records.load(text)` | Builds a graph from a file's text. It's in the module `evidence/records`. |
+
+A call that's refused fails with a `Problem`, or for `load` a `BadLine`. The graph lives in memory.
+To ask "what if", retract from a copy of it.
+
+Each claim that's asked about, or that a retraction reaches, costs one search of the records that it
+leads to. Loading and tracing a circle of a million reports takes under a second and 300 MB, as does
+a retraction that affects 300,000 claims with short trails. The slow case is many claims over one
+large tangle: 1,000 claims that each lead to 100,000 reports take about 35 seconds.
+
+## What's proved
+These hold of the library's calls, for every graph:
+- The origins that are listed are exactly those with an unretracted trail, and none is listed twice.
+  So many routes count once, and a circle adds nothing and keeps nothing alive.
+- Each of those origins gets one trail, of real citations and unretracted records.
+- A retraction changes no other record and no citation, and an origin still counts if it has a
+  standing trail that avoids the retracted source.
+- A claim is listed as affected exactly when it lost an origin, with exactly the origins it lost.
+- Adding, citing and retracting are refused just when they should be (an unknown or repeated id, an
+  origin that cites, a claim that's cited or retracted, a second `retract`), and then change nothing.
+
+## What's only tested
+- Against a slow model: that trails are shortest and nearest first, a retraction's `unharmed` list
+  and `standing_count`, and the order of its claims.
+- By examples: `get` and `ids`, reading the file, and all that the command prints.
+- The proofs are about calls that return. That calls end, and don't panic, is tested, on graphs of up
+  to a million records. Indexes are checked at run time.
