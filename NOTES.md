@@ -28,8 +28,10 @@
 - Repeating a citation, or a `retract` line in a file, changes nothing. `retract`, as a call or a
   command, refuses a source that's already retracted.
 - Any record can be traced. A standing origin is its own one origin, and a retracted source has none.
-- Among equally short trails, the citation that was recorded first wins.
-- A retraction lists claims in the order that they were added.
+- Of two equally short trails, the one that takes the earlier citation where they part wins. That
+  also orders origins that are equally near.
+- A retraction lists claims in the order that they were added, and a claim's lost origins in the
+  order that `origins` gave them just before.
 - In a file, a description can't begin with `->`, since that was meant as a citation.
 - The command prints a record's tabs as spaces, and its other control characters as U+FFFD.
 - If one of several sources can't be retracted, the command prints only that error.

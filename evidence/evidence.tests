@@ -84,3 +84,33 @@ test "citing a source after its retraction gives no support" {
   graph.cite("closure", "d")
   expect graph.origins("closure").is_empty()
 }
+
+// The claim "c" cites "b" and then "a". The ids, the order of the records and the trails' last
+// citations would all put "a" first.
+fn tie() -> Graph {
+  var graph = Graph.new()
+  graph.add(:claim, "c")
+  for id in ["a", "b"] { graph.add(:report, id) }
+  for id in ["x", "y", "z"] { graph.add(:origin, id) }
+  for (from, to) in [("a", "x"), ("a", "y"), ("b", "z"), ("b", "y"), ("c", "b"), ("c", "a")] {
+    graph.cite(from, to)
+  }
+
+  graph
+}
+
+test "of equally short trails, the one with the earlier citation where they part wins" {
+  var graph = tie()
+  expect graph.trails("c").map(trail => trail.ids.join(" ")) == ["c b z", "c b y", "c a x"]
+
+  // A citation that's repeated keeps its first place.
+  graph.cite("c", "b")
+  expect graph.trails("c") == tie().trails("c")
+}
+
+test "lost origins are listed in the order that the claim had them" {
+  var graph = tie()
+  graph.mark_retracted("a")
+  expect graph.retract("b").affected
+    == [Loss { claim_id: "c", lost: ["z", "y"], standing_count: 0 }]
+}

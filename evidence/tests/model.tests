@@ -1,12 +1,13 @@
 // Compares the library with a slow model that's written from the spec, and shares no code with it.
 
-import evidence { Graph, Kind, Loss, Retraction }
+import evidence { Graph, Kind, Loss, Retraction, Trail }
 import random
 
 // There are few records, so that routes often meet and go in circles.
 table Name | kind: Kind {
   c1       | :claim
   c2       | :claim
+  c3       | :claim
   r1       | :report
   r2       | :report
   r3       | :report
@@ -19,7 +20,15 @@ table Name | kind: Kind {
 
 type Step = cite(Name, Name) | retract(Name) | mark_retracted(Name)
 
-data Model { citations: List<(Name, Name)> = [], retracted: List<Name> = [] }
+// Each list is in the order that its items were first recorded.
+data Model {
+  records: List<Name> = [],
+  citations: List<(Name, Name)> = [],
+  retracted: List<Name> = [],
+}
+
+// The records on a way through the graph, and the position in `citations` of each of its steps.
+data Route { names: List<Name>, end: Name, citations: List<Int> }
 
 // The fewest citations from one record to another, by trying one more of them in each round.
 fn Model.distance(self, from: Name, to: Name) -> Int? {
@@ -39,13 +48,41 @@ fn Model.origins(self, name: Name) -> List<Text> {
     .map(each => "{each.name}")
 }
 
+// Lists this route, and every standing one that continues it without coming back to a record.
+fn Model.routes(self, route: Route) -> List<Route> {
+  if @retracted.has(route.end) { return [] }
+  var routes: List<Route> = [route]
+  for position, (from, to) in @citations {
+    if from != route.end or route.names.has(to) { continue }
+    longer = Route { names: route.names + [to], end: to, citations: route.citations + [position] }
+    routes.append(@routes(longer))
+  }
+
+  routes
+}
+
+// The best route to each origin, best first. A shorter one is better, and of two that are as short,
+// the one that takes the earlier citation where they part.
+fn Model.trails(self, name: Name) -> List<Trail> {
+  routes = @routes(Route { names: [name], end: name, citations: [] })
+  var trails = List<Trail>()
+  for route in routes.sorted_by(route => (route.names.size, route.citations)) {
+    if route.end.kind == :origin and not trails.any(trail => trail.origin == route.end.name) {
+      trails.push(Trail { origin: route.end.name, ids: route.names.map(each => "{each.name}") })
+    }
+  }
+
+  trails
+}
+
 fn Model.retract(edit self, source: Name) -> Retraction {
   earlier = copy self
   @retracted.push(source)
   var retraction = Retraction { affected: [], unharmed: [] }
-  for name in Name.all.filter(each => each.kind == :claim) {
+  for name in @records.filter(each => each.kind == :claim) {
     standing = @origins(name)
-    lost = earlier.origins(name).filter(origin => not standing.has(origin))
+    lost =
+      earlier.trails(name).map(trail => trail.origin).filter(origin => not standing.has(origin))
     if not lost.is_empty() {
       retraction.affected.push(Loss { claim_id: name.name, lost, standing_count: standing.size })
     } else if earlier.distance(name, source) is not none {
@@ -56,6 +93,21 @@ fn Model.retract(edit self, source: Name) -> Retraction {
   retraction
 }
 
+// A record is added when a step first names it, so the order of records differs from that of their
+// ids, and some are added after a citation or a retraction.
+fn add_records(edit graph: Graph, edit model: Model, step: Step) {
+  names: List<Name> = match step {
+    :cite(from, to) => [to, from]
+    :retract(source) | :mark_retracted(source) => [source]
+  }
+
+  for name in names {
+    if model.records.has(name) { continue }
+    graph.add(name.kind, name.name)
+    model.records.push(name)
+  }
+}
+
 fn take_step(edit graph: Graph, edit model: Model, step: Step) {
   match step {
     :cite(from, to) => if from.kind == :origin {
@@ -64,16 +116,14 @@ fn take_step(edit graph: Graph, edit model: Model, step: Step) {
       expect graph.cite(from.name, to.name) fails :claim_is_cited(_)
     } else {
       graph.cite(from.name, to.name)
-      model.citations.push((from, to))
+      model.citations.push_unique((from, to))
     }
     :retract(source) => if source.kind == :claim {
       expect graph.retract(source.name) fails :not_a_source(_)
     } else if model.retracted.has(source) {
       expect graph.retract(source.name) fails :already_retracted(_)
     } else {
-      var retraction = graph.retract(source.name)
-      for edit loss in retraction.affected { loss.lost.sort() }
-      expect retraction == model.retract(source)
+      expect graph.retract(source.name) == model.retract(source)
     }
     :mark_retracted(source) => if source.kind == :claim {
       expect graph.mark_retracted(source.name) fails :not_a_source(_)
@@ -89,7 +139,13 @@ fn named(id: Str) -> Name {
 }
 
 fn expect_same_support(graph: Graph, model: Model, name: Name) {
+  if not model.records.has(name) {
+    expect graph.trails(name.name) fails :unknown_id(_)
+    return
+  }
+
   trails = graph.trails(name.name)
+  expect trails == model.trails(name)
   expect graph.origins(name.name).sorted() == model.origins(name)
   expect graph.origins(name.name) == trails.map(trail => trail.origin)
   expect trails.map(trail => trail.ids.size).is_sorted()
@@ -104,10 +160,10 @@ fn expect_same_support(graph: Graph, model: Model, name: Name) {
 
 fn expect_same_answers(steps: [Step]) {
   var graph = Graph.new(), model = Model {}
-  for name in Name.all { graph.add(name.kind, name.name) }
   for step in steps {
+    add_records(edit graph, edit model, step)
     take_step(edit graph, edit model, step)
-    for name in [Name.c1, Name.c2, Name.r1] { expect_same_support(graph, model, name) }
+    for name in [Name.c1, Name.c2, Name.c3, Name.r1] { expect_same_support(graph, model, name) }
   }
 }
 
@@ -116,9 +172,9 @@ test "any calls give the model's answers" (steps: List<Step>) { expect_same_answ
 // Generated steps tend to retract early, so these build a tangle first and then take it all apart.
 test "retracting a tangle source by source gives the model's answers" {
   for seed in 0..200 {
-    var rng = random.new(u64(seed)), steps = List<Step>(), sources = copy Name.all[2..]
-    for _ in 0..6 + rng.below(18) {
-      steps.push(:cite(Name.all[rng.below(7)], sources[rng.below(sources.size)]))
+    var rng = random.new(u64(seed)), steps = List<Step>(), sources = copy Name.all[3..]
+    for _ in 0..6 + rng.below(24) {
+      steps.push(:cite(Name.all[rng.below(8)], sources[rng.below(sources.size)]))
     }
 
     rng.shuffle(edit sources)
