@@ -12,6 +12,8 @@
 
 pub module
 
+part proofs/evidence
+
 import ./network { Network }
 import ./walk
 
@@ -85,6 +87,11 @@ pub spec fn Graph.supports(self, origin: Str, id: Str) -> Bool {
   @descriptions.position(origin) is some(to)
     and @descriptions.position(id) is some(from)
     and @network.supports(to, from)
+}
+
+// The number of origins that stand behind a record.
+pub spec fn Graph.origin_count(self, id: Str) -> Int {
+  if @descriptions.position(id) is some(node) { @network.origin_count(node) } else { 0 }
 }
 
 pub spec fn Graph.is_trail(self, trail: Trail, id: Str) -> Bool {
@@ -166,7 +173,7 @@ pub fn Graph.origins(self, id: Str) -> List<Text> fails Problem {
     every origin: Text { result.has(origin) == @supports(origin, id) }
   }
 
-  claim if succeeds { are_distinct(result) }
+  claim if succeeds { are_distinct(result) and result.size == @origin_count(id) }
 
   @ids_of(@network.origins(@number(id)))
 }
@@ -210,7 +217,19 @@ pub fn Graph.retract(edit self, source: Str) -> Retraction fails Problem {
   }
 
   claim if succeeds {
-    every loss in result.affected { not loss.lost.is_empty() }
+    every loss in result.affected { not loss.lost.is_empty() and are_distinct(loss.lost) }
+  }
+
+  // Its count is of the origins that are left, which is what `origins` now lists.
+  claim if succeeds {
+    every loss in result.affected { loss.standing_count == @origin_count(loss.claim_id) }
+  }
+
+  // A claim that still has a witness is never reported as unsupported, nor the other way around.
+  claim if succeeds {
+    every loss in result.affected {
+      (loss.standing_count > 0) == any origin: Text { @supports(origin, loss.claim_id) }
+    }
   }
 
   node = @source_number(source)
@@ -226,6 +245,12 @@ pub fn Graph.retract(edit self, source: Str) -> Retraction fails Problem {
           and loss.lost.has(@descriptions.key_at(origin))
       )
     }
+  }
+
+  prove every loss in affected {
+    (@origin_count(loss.claim_id) > 0) == any origin: Text { @supports(origin, loss.claim_id) }
+  } by {
+    count_shows_support(self, loss.claim_id)
   }
 
   Retraction { affected, unharmed }

@@ -3,6 +3,8 @@
 // Support is never stored. It's worked out from the citations each time that it's asked for, so
 // there's no stale count for a circle of reports to keep alive.
 
+part proofs/network
+
 import ./walk
 
 // A claim is a statement to check, an origin is firsthand, and a report passes on what it cites.
@@ -36,6 +38,12 @@ pub spec fn Network.has_citation(self, from: Size, to: Size) -> Bool {
 // and nothing on that trail has been retracted.
 pub spec fn Network.supports(self, origin: Size, node: Size) -> Bool {
   @is_kind(origin, :origin) and walk.leads(@cites, @is_retracted, node, origin)
+}
+
+// The number of records that are origins and stand behind this one.
+pub spec fn Network.origin_count(self, node: Size) -> Int {
+  opaque
+  range_list(0, @kinds.size).count(origin => origin >= 0 and @supports(origin, node))
 }
 
 pub fn Network.new() -> Network {
@@ -75,6 +83,7 @@ pub fn Network.cite(edit self, from: Size, to: Size) {
 pub fn Network.origins(self, node: Size) -> List<Size> {
   claim every origin: Size { result.has(origin) == @supports(origin, node) }
   claim walk.has_no_repeats(result)
+  claim result.size == @origin_count(node) by { list_has_count(self, node, result) }
 
   walk.search(@cites, @is_retracted, node).nodes.filter(found => @kinds[found] == :origin)
 }
@@ -191,19 +200,24 @@ pub fn Network.retract(edit self, source: Size) -> List<Impact> {
 
     standing = Set.of(@origins(claim_node))
     lost = at_risk.filter(origin => not standing.has(origin))
+    prove standing.size == @origin_count(claim_node)
+    prove walk.has_no_repeats(lost)
     impacts.push(Impact { claim_node, lost, standing_count: standing.size })
   }
 
   impacts
 }
 
-// The impact lists just the origins that its claim had earlier, and doesn't have later.
+// The impact lists just the origins that its claim had earlier and doesn't have later, each once,
+// and counts those that are left.
 pub spec fn is_exact(impact: Impact, earlier: Network, later: Network) -> Bool {
-  every origin: Size {
-    impact.lost.has(origin)
-      == (earlier.supports(origin, impact.claim_node)
-        and not later.supports(origin, impact.claim_node))
-  }
+  impact.standing_count == later.origin_count(impact.claim_node)
+    and walk.has_no_repeats(impact.lost)
+    and every origin: Size {
+      impact.lost.has(origin)
+        == (earlier.supports(origin, impact.claim_node)
+          and not later.supports(origin, impact.claim_node))
+    }
 }
 
 fn Network.claims_leading_to(self, source: Size) -> List<Size> {
