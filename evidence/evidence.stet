@@ -62,6 +62,16 @@ pub type Graph { descriptions: Map<Text, Text>, network: Network }
 
 pub spec fn Graph.has(self, id: Str) -> Bool { @descriptions.has(id) }
 
+// The number of records that were added before this one.
+pub spec fn Graph.place(self, id: Str) -> Int { @descriptions.position(id) else @descriptions.size }
+
+// The records are in the order that they were added, so none is there twice.
+pub spec fn Graph.are_in_order(self, ids: [Text]) -> Bool {
+  every j in 0..ids.size {
+    every i in 0..j { @place(ids[i]) < @place(ids[j]) }
+  }
+}
+
 pub spec fn Graph.is_kind(self, id: Str, kind: Kind) -> Bool {
   @descriptions.position(id) is some(node) and @network.is_kind(node, kind)
 }
@@ -87,6 +97,13 @@ pub spec fn Graph.supports(self, origin: Str, id: Str) -> Bool {
   @descriptions.position(origin) is some(to)
     and @descriptions.position(id) is some(from)
     and @network.supports(to, from)
+}
+
+// A trail of citations leads from the record to this source, and nothing on it has been retracted.
+pub spec fn Graph.leads_to(self, id: Str, source: Str) -> Bool {
+  @descriptions.position(id) is some(from)
+    and @descriptions.position(source) is some(to)
+    and walk.leads(@network.cites, @network.is_retracted, from, to)
 }
 
 // The number of origins that stand behind a record.
@@ -116,6 +133,15 @@ pub fn Graph.add(edit self, kind: Kind, id: Str, description: Str = "") fails Pr
   claim @has_same_citations(old self)
   claim every other: Text { other == id or @get(other) == (old self).get(other) }
 
+  // It comes after the other records, and they keep their order.
+  claim if succeeds {
+    every other: Text {
+      if (old self).has(other) {
+        @place(other) == (old self).place(other) and @place(other) < @place(id)
+      }
+    }
+  }
+
   if @descriptions.has(id) { fail :duplicate_id(id) }
   @descriptions[id] = description
   _ = @network.add(kind)
@@ -126,7 +152,10 @@ pub fn Graph.cite(edit self, from: Str, to: Str) fails Problem {
   claim succeeds
     == (@has(from) and @has(to) and not @is_kind(from, :origin) and not @is_kind(to, :claim))
   claim if fails { identical(self, old self) }
-  claim every id: Text { @get(id) == (old self).get(id) }
+  claim every id: Text {
+    @get(id) == (old self).get(id) and @place(id) == (old self).place(id)
+  }
+
   claim if succeeds {
     every a: Text {
       every b: Text {
@@ -232,11 +261,39 @@ pub fn Graph.retract(edit self, source: Str) -> Retraction fails Problem {
     }
   }
 
+  // A claim is listed as unharmed exactly when it led to the source, and has lost nothing.
+  claim if succeeds {
+    every id: Text {
+      result.unharmed.has(id)
+        == (@is_kind(id, :claim)
+          and (old self).leads_to(id, source)
+          and @keeps_origins(id, old self))
+    }
+  }
+
+  // Both lists are in order, and no claim is listed twice, in one of them or in both.
+  claim if succeeds {
+    @are_in_order(result.affected.map(loss => loss.claim_id)) and @are_in_order(result.unharmed)
+  }
+
+  claim if succeeds {
+    are_distinct(result.affected.map(loss => loss.claim_id) + result.unharmed)
+  }
+
   node = @source_number(source)
   if @network.is_retracted[node] { fail :already_retracted(source) }
+  spec earlier = self
   impacts = @network.retract(node)
   affected = impacts.filter(impact => not impact.lost.is_empty()).map(impact => @loss(impact))
   unharmed = impacts.filter(impact => impact.lost.is_empty()).map(impact => @id(impact.claim_node))
+
+  prove every impact in impacts { walk.has_no_repeats(impact.lost) }
+  prove every loss in affected { are_distinct(loss.lost) }
+  prove every loss in affected {
+    every origin in loss.lost {
+      earlier.supports(origin, loss.claim_id) and not @supports(origin, loss.claim_id)
+    }
+  }
 
   prove every impact in impacts {
     every origin in impact.lost {
@@ -251,6 +308,17 @@ pub fn Graph.retract(edit self, source: Str) -> Retraction fails Problem {
     (@origin_count(loss.claim_id) > 0) == any origin: Text { @supports(origin, loss.claim_id) }
   } by {
     count_shows_support(self, loss.claim_id)
+  }
+
+  prove every impact in impacts {
+    impact.lost.is_empty() == @keeps_origins(@descriptions.key_at(impact.claim_node), earlier)
+  } by {
+    nothing_lost_keeps_origins(self, earlier, impact)
+  }
+
+  proof lists_are_ordered(self, impacts, affected.map(loss => loss.claim_id), unharmed)
+  prove every impact in impacts {
+    if impact.lost.is_empty() { unharmed.has(@descriptions.key_at(impact.claim_node)) }
   }
 
   Retraction { affected, unharmed }
@@ -275,6 +343,12 @@ pub spec fn Graph.only_retracts(self, source: Str, earlier: Graph) -> Bool {
     }
 }
 
+// The record has just the origins that it had earlier.
+pub spec fn Graph.keeps_origins(self, id: Str, earlier: Graph) -> Bool {
+  opaque
+  every origin: Text { @supports(origin, id) == earlier.supports(origin, id) }
+}
+
 pub spec fn are_distinct(ids: [Text]) -> Bool {
   every j in 0..ids.size {
     every i in 0..j { ids[i] != ids[j] }
@@ -292,6 +366,12 @@ fn Graph.source_number(self, id: Str) -> Size fails Problem {
 }
 
 fn Graph.loss(self, impact: network.Impact) -> Loss {
+  claim if walk.has_no_repeats(impact.lost) { are_distinct(result.lost) }
+  claim @descriptions.position(result.claim_id) == impact.claim_node
+  claim every origin in result.lost {
+    @descriptions.position(origin) is some(node) and impact.lost.has(node)
+  }
+
   Loss {
     claim_id: @id(impact.claim_node),
     lost: @ids_of(impact.lost),
@@ -301,4 +381,8 @@ fn Graph.loss(self, impact: network.Impact) -> Loss {
 
 fn Graph.id(self, node: Size) -> Text { @descriptions.key_at(node) }
 
-fn Graph.ids_of(self, nodes: [Size]) -> List<Text> { nodes.map(node => @id(node)) }
+fn Graph.ids_of(self, nodes: [Size]) -> List<Text> {
+  claim result.size == nodes.size and every i in 0..nodes.size { @place(result[i]) == nodes[i] }
+
+  nodes.map(node => @id(node))
+}

@@ -135,13 +135,13 @@ pub fn Network.retract(edit self, source: Size) -> List<Impact> {
   claim @kinds == old @kinds and @cites == old @cites
   claim @is_retracted == (old @is_retracted).with_item_at(source, true)
 
-  // The claims that led to the source are listed, once each, with just the origins that they lost.
+  // The claims that led to the source are listed, in order, with just the origins that they lost.
   claim every node: Size {
     result.any(impact => impact.claim_node == node)
       == (@is_kind(node, :claim) and walk.leads(@cites, old @is_retracted, node, source))
   }
 
-  claim walk.has_no_repeats(result.map(impact => impact.claim_node))
+  claim are_ascending(result.map(impact => impact.claim_node))
   claim every impact in result { is_exact(impact, old self, self) }
 
   // Nothing loses support without being listed.
@@ -168,6 +168,15 @@ pub fn Network.retract(edit self, source: Size) -> List<Impact> {
     }
   } by {
     walk.trail_leads(@cites, @is_retracted, route, node, origin)
+  }
+
+  // Nothing gains support.
+  claim every node: Size {
+    every origin: Size {
+      if @supports(origin, node) { (old self).supports(origin, node) }
+    }
+  } by {
+    walk.blocking_adds_nothing(@cites, old @is_retracted, source, node, origin)
   }
 
   // A retracted origin supports nothing, whatever circles there are.
@@ -220,12 +229,18 @@ pub spec fn is_exact(impact: Impact, earlier: Network, later: Network) -> Bool {
     }
 }
 
+pub spec fn are_ascending(nodes: [Size]) -> Bool {
+  every j in 0..nodes.size {
+    every i in 0..j { nodes[i] < nodes[j] }
+  }
+}
+
 fn Network.claims_leading_to(self, source: Size) -> List<Size> {
   claim every node: Size {
     result.has(node) == (@is_kind(node, :claim) and walk.leads(@cites, @is_retracted, node, source))
   }
 
-  claim walk.has_no_repeats(result)
+  claim are_ascending(result)
 
   prove every node: Size {
     walk.leads(@cites, @is_retracted, node, source)

@@ -15,3 +15,68 @@ proof fn count_shows_support(graph: Graph, id: Str) {
     }
   }
 }
+
+proof fn nothing_lost_keeps_origins(graph: Graph, earlier: Graph, impact: network.Impact) {
+  require identical(graph.descriptions, earlier.descriptions),
+    impact.claim_node < graph.descriptions.size
+  require network.is_exact(impact, earlier.network, graph.network)
+  require every origin: Size {
+    if graph.network.supports(origin, impact.claim_node) {
+      earlier.network.supports(origin, impact.claim_node)
+    }
+  }
+
+  claim impact.lost.is_empty()
+    == graph.keeps_origins(graph.descriptions.key_at(impact.claim_node), earlier)
+
+  id = graph.descriptions.key_at(impact.claim_node)
+  if impact.lost.first() is some(node) {
+    prove earlier.network.supports(node, impact.claim_node)
+    origin = graph.descriptions.key_at(node)
+    prove earlier.supports(origin, id) and not graph.supports(origin, id)
+  }
+}
+
+// These are the ids of the impacts' claims.
+spec fn are_named(graph: Graph, impacts: [network.Impact], ids: [Text]) -> Bool {
+  ids.size == impacts.size
+    and every i in 0..ids.size { graph.place(ids[i]) == impacts[i].claim_node }
+}
+
+// Splitting the impacts in two keeps their order, and puts no claim on both sides.
+proof fn lists_are_ordered(
+  graph: Graph,
+  impacts: [network.Impact],
+  affected: [Text],
+  unharmed: [Text],
+) {
+  require network.are_ascending(impacts.map(impact => impact.claim_node))
+  require are_named(graph, impacts.filter(impact => not impact.lost.is_empty()), affected)
+  require are_named(graph, impacts.filter(impact => impact.lost.is_empty()), unharmed)
+  claim graph.are_in_order(affected) and graph.are_in_order(unharmed)
+  claim are_distinct(affected + unharmed)
+
+  harmful = impacts.filter(impact => not impact.lost.is_empty())
+  harmless = impacts.filter(impact => impact.lost.is_empty())
+  prove every j in 0..impacts.size {
+    every i in 0..j { impacts[i].claim_node < impacts[j].claim_node }
+  }
+
+  prove every j in 0..harmful.size {
+    every i in 0..j { harmful[i].claim_node < harmful[j].claim_node }
+  }
+
+  prove every j in 0..harmless.size {
+    every i in 0..j { harmless[i].claim_node < harmless[j].claim_node }
+  }
+
+  prove every i in 0..affected.size { graph.place(affected[i]) == harmful[i].claim_node }
+  prove every i in 0..unharmed.size { graph.place(unharmed[i]) == harmless[i].claim_node }
+  prove every a in harmful {
+    every b in harmless { a.claim_node != b.claim_node }
+  }
+
+  prove every i in 0..affected.size {
+    every j in 0..unharmed.size { affected[i] != unharmed[j] }
+  }
+}

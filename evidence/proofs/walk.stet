@@ -153,3 +153,23 @@ pub proof fn blocking_cuts_through(
     }
   }
 }
+
+// Blocking a node opens no new way.
+pub proof fn blocking_adds_nothing(
+  links: [List<Size>],
+  is_blocked: [Bool],
+  node: Size,
+  from: Size,
+  to: Size,
+) {
+  require node < is_blocked.size, leads(links, is_blocked.with_item_at(node, true), from, to)
+  claim leads(links, is_blocked, from, to)
+
+  prove every route: Route {
+    if is_trail(links, is_blocked.with_item_at(node, true), route.nodes, from, to) {
+      leads(links, is_blocked, from, to)
+    }
+  } by {
+    trail_leads(links, is_blocked, route, from, to)
+  }
+}
