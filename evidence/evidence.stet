@@ -204,6 +204,15 @@ pub fn Graph.origins(self, id: Str) -> List<Text> fails Problem {
 
   claim if succeeds { are_distinct(result) and result.size == @origin_count(id) }
 
+  // Any standing trail is enough for its origin to count.
+  claim if succeeds {
+    every trail: Trail {
+      if @is_trail(trail, id) { result.has(trail.origin) }
+    }
+  } by {
+    trail_gives_support(self, trail, id)
+  }
+
   @ids_of(@network.origins(@number(id)))
 }
 
@@ -232,6 +241,16 @@ pub fn Graph.trails(self, id: Str) -> List<Trail> fails Problem {
 pub fn Graph.retract(edit self, source: Str) -> Retraction fails Problem {
   claim succeeds == ((old self).is_standing(source) and not @is_kind(source, :claim))
   claim if fails { identical(self, old self) } else { @only_retracts(source, old self) }
+
+  // An origin still counts if it had a trail that avoids the source.
+  claim if succeeds { @keeps_other_trails(source, old self) } by {
+    other_trails_survive(self, old self, source)
+  }
+
+  // Nothing gains support, and the source gives none, whatever circles there are.
+  claim if succeeds { @only_withdraws(source, old self) } by {
+    support_is_withdrawn(self, old self, source)
+  }
 
   // A claim is listed as affected, with an origin, exactly when it has lost that origin.
   claim if succeeds {
@@ -330,6 +349,16 @@ pub fn Graph.mark_retracted(edit self, source: Str) fails Problem {
   claim succeeds == (@has(source) and not @is_kind(source, :claim))
   claim if fails { identical(self, old self) } else { @only_retracts(source, old self) }
 
+  // An origin still counts if it had a trail that avoids the source.
+  claim if succeeds { @keeps_other_trails(source, old self) } by {
+    other_trails_survive(self, old self, source)
+  }
+
+  // Nothing gains support, and the source gives none, whatever circles there are.
+  claim if succeeds { @only_withdraws(source, old self) } by {
+    support_is_withdrawn(self, old self, source)
+  }
+
   @network.mark_retracted(@source_number(source))
 }
 
@@ -341,6 +370,28 @@ pub spec fn Graph.only_retracts(self, source: Str, earlier: Graph) -> Bool {
     and every id: Text {
       @is_standing(id) == (earlier.is_standing(id) and id != source)
     }
+}
+
+// Each earlier trail that avoids the source is still standing, and its origin still counts.
+pub spec fn Graph.keeps_other_trails(self, source: Str, earlier: Graph) -> Bool {
+  opaque
+  every trail: Trail {
+    every id: Text {
+      if earlier.is_trail(trail, id) and not trail.ids.has(source) {
+        @is_trail(trail, id) and @supports(trail.origin, id)
+      }
+    }
+  }
+}
+
+// Whatever supports a record now did so earlier, and isn't the source.
+pub spec fn Graph.only_withdraws(self, source: Str, earlier: Graph) -> Bool {
+  opaque
+  every id: Text {
+    every origin: Text {
+      if @supports(origin, id) { earlier.supports(origin, id) and origin != source }
+    }
+  }
 }
 
 // The record has just the origins that it had earlier.

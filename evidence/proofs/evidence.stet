@@ -80,3 +80,57 @@ proof fn lists_are_ordered(
     every j in 0..unharmed.size { affected[i] != unharmed[j] }
   }
 }
+
+proof fn trail_gives_support(graph: Graph, trail: Trail, id: Str) {
+  require graph.is_trail(trail, id)
+  claim graph.supports(trail.origin, id)
+
+  nodes = trail.ids.map(step => Size(graph.place(step)))
+  prove every i in 0..nodes.size { graph.descriptions.position(trail.ids[i]) == nodes[i] }
+  walk.trail_leads(
+    graph.network.cites,
+    graph.network.is_retracted,
+    walk.Route { nodes },
+    nodes[0],
+    nodes[nodes.size - 1],
+  )
+}
+
+proof fn other_trails_survive(graph: Graph, earlier: Graph, source: Str) {
+  require graph.only_retracts(source, earlier)
+  claim graph.keeps_other_trails(source, earlier)
+
+  prove every trail: Trail {
+    every id: Text {
+      if earlier.is_trail(trail, id) and not trail.ids.has(source) {
+        graph.is_trail(trail, id) and graph.supports(trail.origin, id)
+      }
+    }
+  } by {
+    trail_gives_support(graph, trail, id)
+  }
+}
+
+proof fn support_is_withdrawn(graph: Graph, earlier: Graph, source: Str) {
+  require identical(graph.descriptions, earlier.descriptions), graph.has(source)
+  require graph.network.kinds == earlier.network.kinds, graph.network.cites == earlier.network.cites
+  require graph.network.is_retracted
+    == earlier.network.is_retracted.with_item_at(graph.place(source), true)
+  claim graph.only_withdraws(source, earlier)
+
+  prove every node: Size {
+    every origin: Size {
+      if graph.network.supports(origin, node) {
+        earlier.network.supports(origin, node) and origin != graph.place(source)
+      }
+    }
+  } by {
+    walk.blocking_adds_nothing(
+      graph.network.cites,
+      earlier.network.is_retracted,
+      graph.place(source),
+      node,
+      origin,
+    )
+  }
+}
