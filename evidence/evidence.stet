@@ -130,6 +130,10 @@ pub fn Graph.new() -> Graph {
 pub fn Graph.add(edit self, kind: Kind, id: Str, description: Str = "") fails Problem {
   claim fails == (old self).has(id)
   claim if fails { identical(self, old self) } else { @is_kind(id, kind) and @is_standing(id) }
+  claim if succeeds {
+    @get(id) is some(record) and record.description == description
+  }
+
   claim @has_same_citations(old self)
   claim every other: Text { other == id or @get(other) == (old self).get(other) }
 
@@ -176,6 +180,11 @@ pub fn Graph.cite(edit self, from: Str, to: Str) fails Problem {
 }
 
 pub fn Graph.get(self, id: Str) -> Record? {
+  claim (result is not none) == @has(id)
+  claim if result is some(record) {
+    @is_kind(id, record.kind) and record.is_retracted == not @is_standing(id)
+  }
+
   node = try @descriptions.position(id)
   Record {
     kind: @network.kinds[node],
@@ -186,8 +195,14 @@ pub fn Graph.get(self, id: Str) -> Record? {
 
 // Returns the ids of all the records of one kind, in the order that they were added.
 pub fn Graph.ids(self, kind: Kind) -> List<Text> {
+  claim every id: Text { result.has(id) == @is_kind(id, kind) }
+  claim @are_in_order(result)
+
   var ids = List<Text>()
   for node, each_kind in @network.kinds {
+    invariant every id: Text { ids.has(id) == (@is_kind(id, kind) and @place(id) < node) }
+    invariant @are_in_order(ids)
+
     if each_kind == kind { ids.push(@id(node)) }
   }
 
