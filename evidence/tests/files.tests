@@ -1,0 +1,207 @@
+// Writes entries out as files, in many layouts, and compares loading one with making its calls.
+
+import evidence { Graph, Kind }
+import random
+import evidence/records { BadLine, Mistake }
+
+// These ids are easily confused with each other, or with the file's own words.
+table Name   | kind: Kind | id: Str {
+  plain      | :claim     | "c"
+  keyword    | :claim     | "cite"
+  hash       | :claim     | "#1"
+  upper      | :report    | "C"
+  longer     | :report    | "cc"
+  arrow      | :report    | "a->b"
+  kind_name  | :report    | "origin"
+  url        | :origin    | "https://a.example/é#1"
+  wide_space | :origin    | "c\u{a0}c"
+  last_word  | :origin    | "retract"
+}
+
+table Description | text: Str {
+  empty           | ""
+  words           | "Ann's  notes,\t3 March"
+  same_as_id      | "c"
+  comment         | "# not a comment"
+  entry           | "cite c -> retract"
+}
+
+// Lines that aren't entries at all.
+table Garble      | line: Str          | mistake: Mistake {
+  capital         | "Retract C"        | :unknown_keyword("Retract")
+  no_keyword      | "c -> C"           | :unknown_keyword("c")
+  no_id           | "origin"           | :malformed("origin ID DESCRIPTION")
+  inline_citation | "report new -> cc" | :malformed("cite ID -> SOURCE...")
+  no_arrow        | "cite c C cc"      | :malformed("cite ID -> SOURCE...")
+  no_source       | "cite c ->"        | :malformed("cite ID -> SOURCE...")
+  bare_retract    | "retract"          | :malformed("retract SOURCE...")
+}
+
+type Ids = List<Text> where it.size > 0
+
+type Line =
+  | record(Kind, Text, Description)
+  | cite(Text, Ids)
+  | retract(Ids)
+  | commented_out(Text)
+  | blank
+  | garbled(Garble)
+
+fn pick<T: Copy>(edit rng: random.Rng, choices: [T]) -> T { choices[rng.below(choices.size)] }
+
+fn some_ids(edit rng: random.Rng, names: [Name], most: Int) -> Ids {
+  var ids = List<Text>()
+  for _ in 0..=rng.below(most) { ids.push(pick(edit rng, names).id) }
+  ids
+}
+
+// A file with no mistake. Its lines are shuffled, and may repeat a citation or a retraction.
+fn valid_lines(edit rng: random.Rng) -> List<Line> {
+  citers = Name.all.filter(name => name.kind != :origin)
+  sources = Name.all.filter(name => name.kind != :claim)
+  var lines = List<Line>()
+  for name in Name.all {
+    lines.push(:record(name.kind, name.id, pick(edit rng, Description.all)))
+  }
+
+  for _ in 0..rng.below(14) {
+    lines.push(:cite(pick(edit rng, citers).id, some_ids(edit rng, sources, 4)))
+  }
+
+  for _ in 0..rng.below(3) { lines.push(:retract(some_ids(edit rng, sources, 3))) }
+  for _ in 0..rng.below(3) { lines.push(:commented_out(pick(edit rng, sources).id)) }
+  for _ in 0..rng.below(4) { lines.push(:blank) }
+  rng.shuffle(edit lines)
+  lines
+}
+
+fn words_of(line: Line) -> List<Text> {
+  match line {
+    :record(kind, id, description) => [kind.name, id, description.text]
+    :cite(from, sources) => ["cite", from, "->"] + sources
+    :retract(sources) => ["retract"] + sources
+    :commented_out(source) => ["#retract", source]
+    :blank => []
+    :garbled(garble) => [garble.line]
+  }
+}
+
+// Mixes the kinds of space and of line ending, and may leave off the last ending.
+fn write(edit rng: random.Rng, lines: [Line]) -> Text {
+  var text: Text = pick(edit rng, ["", "\u{feff}"])
+  for index, line in lines {
+    text.add(pick(edit rng, ["", "", " ", "\t"]))
+    for position, word in words_of(line) {
+      if position > 0 { text.add(pick(edit rng, [" ", "\t", "  \t "])) }
+      text.add(word)
+    }
+
+    // Without the space, an empty line's LF would join the CR before it, to make one ending.
+    if text.ends_with("\r") or rng.below(4) == 0 { text.add(" ") }
+    if index < lines.size - 1 or rng.below(2) == 0 {
+      text.add(pick(edit rng, ["\n", "\r\n", "\r"]))
+    }
+  }
+
+  text
+}
+
+// Adds the records, and then makes the other calls in the order of their lines.
+fn by_calls(lines: [Line]) -> Graph {
+  var graph = Graph.new()
+  for line in lines {
+    if line is :record(kind, id, description) { graph.add(kind, id, description.text) }
+  }
+
+  for line in lines {
+    if line is :cite(from, sources) {
+      for source in sources { graph.cite(from, source) }
+    }
+
+    if line is :retract(sources) {
+      for source in sources { graph.mark_retracted(source) }
+    }
+  }
+
+  graph
+}
+
+fn expect_same_graph(text: Str, lines: [Line]) {
+  loaded = records.load(text)
+  called = by_calls(lines)
+  expect loaded == called
+
+  // `==` ignores the order of the ids, which is what ties each to its citations.
+  for kind in Kind.all { expect loaded.ids(kind) == called.ids(kind) }
+  for name in Name.all {
+    expect loaded.get(name.id) == called.get(name.id)
+    expect loaded.trails(name.id) == called.trails(name.id)
+  }
+}
+
+test "a file gives the graph that its entries give as calls" (seed: u64) {
+  var rng = random.new(seed)
+  for _ in 0..5 {
+    lines = valid_lines(edit rng)
+    expect_same_graph(write(edit rng, lines), lines)
+  }
+}
+
+test "the order of a file's lines changes no record's origins" (seed: u64) {
+  var rng = random.new(seed), lines = valid_lines(edit rng)
+  first = records.load(write(edit rng, lines))
+  rng.shuffle(edit lines)
+  second = records.load(write(edit rng, lines))
+  for name in Name.all {
+    expect first.origins(name.id).sorted() == second.origins(name.id).sorted()
+  }
+}
+
+// Each line that can't be right in a file of `valid_lines`, with the mistake that it makes. A bad
+// source is tried first, last and between good ones.
+fn bad_lines() -> List<(Line, Mistake)> {
+  var bad: List<(Line, Mistake)> = [
+    (:cite("missing", ["cc"]), :refused(:unknown_id("missing"))),
+    (:cite("retract", ["cc"]), :refused(:origin_cites("retract"))),
+  ]
+  for position in 0..3 {
+    var sources: List<Text> = ["C", "cc", "retract"]
+    sources[position] = "Cc"
+    bad.push((:cite("c", sources), :refused(:unknown_id("Cc"))))
+    bad.push((:retract(sources), :refused(:unknown_id("Cc"))))
+    sources[position] = "#1"
+    bad.push((:cite("c", sources), :refused(:claim_is_cited("#1"))))
+    bad.push((:retract(sources), :refused(:not_a_source("#1"))))
+  }
+
+  for garble in Garble.all { bad.push((:garbled(garble), garble.mistake)) }
+  bad
+}
+
+test "a bad line is pointed out, wherever it is" (seed: u64) {
+  var rng = random.new(seed)
+  valid = valid_lines(edit rng)
+  for (line, mistake) in bad_lines() {
+    at = rng.below(valid.size + 1)
+    text = write(edit rng, valid[..at] + [line] + valid[at..])
+    expect refusal(text) == BadLine { number: at + 1, mistake }
+  }
+}
+
+test "an id that's used twice is pointed out at its second line" (
+  seed: u64,
+  name: Name,
+  kind: Kind,
+) {
+  var rng = random.new(seed), lines = valid_lines(edit rng)
+  lines.insert(rng.below(lines.size + 1), :record(kind, name.id, :empty))
+  second = lines.find_last_where(line => line is :record(_, id, _) and id == name.id)
+    else panic("it was just inserted")
+  expect refusal(write(edit rng, lines))
+    == BadLine { number: second + 1, mistake: :refused(:duplicate_id(name.id)) }
+}
+
+fn refusal(text: Str) -> BadLine? {
+  _ = records.load(text) catch bad_line { return bad_line }
+  none
+}
