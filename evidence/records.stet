@@ -10,6 +10,8 @@
 
 pub module
 
+part proofs/records
+
 import ./evidence { Graph, Kind, Problem }
 
 pub type Mistake = unknown_keyword(Text) | malformed(usage: Text) | refused(Problem)
@@ -33,43 +35,71 @@ BadLine is Shown {
 // Builds the graph that a file describes. One bad line fails the whole file, since leaving out a
 // citation or a retraction would change the answers.
 pub fn load(text: Str) -> Graph fails BadLine {
-  var graph = Graph.new()
-
   // A lone CR ends a line too, or it would hide the next record in a comment or a description.
   normalized = text.replace("\r\n", "\n").replace("\r", "\n")
-  lines = normalized.lines()
+  load_lines(normalized.lines())
+}
+
+fn load_lines(lines: [Str]) -> Graph fails BadLine {
+  // No line is skipped: the graph has every record, citation and retraction that's on one.
+  // - Cutting the text into lines, and a line into its first words, is only tested.
+  claim if succeeds {
+    every line in lines { has_record(result, line) and has_links(result, line) }
+  }
+
+  var graph = Graph.new()
 
   // The records are all added first, so that a line can name one that's further down.
-  for_each_entry(lines, (keyword, rest) => {
-    if Kind.from_name(keyword) is some(kind) {
-      add_record(edit graph, kind, rest)
-    } else if keyword != "cite" and keyword != "retract" {
-      fail Mistake.unknown_keyword(keyword)
-    }
-  })
+  for index, line in lines {
+    invariant every done in lines[..index] { has_record(graph, done) }
 
-  for_each_entry(lines, (keyword, rest) => {
-    if keyword == "cite" { add_citations(edit graph, rest) }
-    if keyword == "retract" { add_retractions(edit graph, rest) }
-  })
+    at_line(index, () => read_record(edit graph, line))
+  }
+
+  for index, line in lines {
+    invariant every each in lines { has_record(graph, each) }
+    invariant every done in lines[..index] { has_links(graph, done) }
+
+    at_line(index, () => read_links(edit graph, line))
+  }
 
   graph
 }
 
-// Passes on the first word and the rest of each line that isn't blank or a comment.
-fn for_each_entry(lines: [Str], handle: fn(Str, Str) fails Mistake | Problem) fails BadLine {
-  for index, line in lines {
-    (keyword, rest) = cut_word(line)
-    if keyword.is_empty() or keyword.starts_with("#") { continue }
-    handle(keyword, rest) catch e {
-      mistake: Mistake = match e {
-        Mistake(mistake_in_line) => mistake_in_line
-        Problem(problem) => :refused(problem)
-      }
-
-      fail BadLine { number: index + 1, mistake }
+// Blames the line at this index for anything that goes wrong in reading it.
+fn at_line(index: Int, read_line: fn() fails Mistake | Problem) fails BadLine {
+  read_line() catch e {
+    mistake: Mistake = match e {
+      Mistake(mistake_in_line) => mistake_in_line
+      Problem(problem) => :refused(problem)
     }
+
+    fail BadLine { number: index + 1, mistake }
   }
+}
+
+// Adds the line's record, if it has one, and checks its keyword.
+fn read_record(edit graph: Graph, line: Str) {
+  claim if succeeds { has_record(graph, line) and keeps_records(graph, old graph) }
+
+  (keyword, rest) = cut_word(line)
+  if keyword.is_empty() or keyword.starts_with("#") { return }
+  if Kind.from_name(keyword) is some(kind) {
+    add_record(edit graph, kind, rest)
+  } else if keyword != "cite" and keyword != "retract" {
+    fail Mistake.unknown_keyword(keyword)
+  }
+}
+
+// Applies the line's citations or retractions, if it has any.
+fn read_links(edit graph: Graph, line: Str) {
+  claim if succeeds {
+    has_links(graph, line) and keeps_records(graph, old graph) and keeps_links(graph, old graph)
+  }
+
+  (keyword, rest) = cut_word(line)
+  if keyword == "cite" { add_citations(edit graph, rest) }
+  if keyword == "retract" { add_retractions(edit graph, rest) }
 }
 
 fn add_record(edit graph: Graph, kind: Kind, rest: Str) {
@@ -84,14 +114,35 @@ fn add_record(edit graph: Graph, kind: Kind, rest: Str) {
 const cite_usage = "cite ID -> SOURCE..."
 
 fn add_citations(edit graph: Graph, rest: Str) {
+  claim if succeeds {
+    has_citations(graph, rest) and keeps_records(graph, old graph) and keeps_links(graph, old graph)
+  }
+
   words = rest.words().list()
   if words.size < 3 or words[1] != "->" { fail Mistake.malformed(cite_usage) }
-  for source in words[2..] { graph.cite(words[0], source) }
+  for done, source in words[2..] {
+    invariant keeps_records(graph, old graph) and keeps_links(graph, old graph)
+    invariant every i in 2..done + 2 { graph.has_citation(words[0], words[i]) }
+
+    graph.cite(words[0], source)
+  }
 }
 
 fn add_retractions(edit graph: Graph, rest: Str) {
+  claim if succeeds {
+    has_retractions(graph, rest)
+      and keeps_records(graph, old graph)
+      and keeps_links(graph, old graph)
+  }
+
   if rest.is_empty() { fail Mistake.malformed("retract SOURCE...") }
-  for source in rest.words() { graph.mark_retracted(source) }
+  sources = rest.words().list()
+  for done, source in sources {
+    invariant keeps_records(graph, old graph) and keeps_links(graph, old graph)
+    invariant every id in sources[..done] { graph.has(id) and not graph.is_standing(id) }
+
+    graph.mark_retracted(source)
+  }
 }
 
 // Returns a text's first word and what follows it, with no whitespace around either.
