@@ -128,6 +128,8 @@ pub fn Graph.new() -> Graph {
 
 // Adds a record. Its id can be any text that no other record has, and is compared exactly.
 pub fn Graph.add(edit self, kind: Kind, id: Str, description: Str = "") fails Problem {
+  claim terminates
+  claim never panics
   claim fails == (old self).has(id)
   claim if fails { identical(self, old self) } else { @is_kind(id, kind) and @is_standing(id) }
   claim if succeeds {
@@ -153,6 +155,8 @@ pub fn Graph.add(edit self, kind: Kind, id: Str, description: Str = "") fails Pr
 
 // Records that a claim or a report cites a source. Citing it again changes no answer.
 pub fn Graph.cite(edit self, from: Str, to: Str) fails Problem {
+  claim terminates
+  claim never panics
   claim succeeds
     == (@has(from) and @has(to) and not @is_kind(from, :origin) and not @is_kind(to, :claim))
   claim if fails { identical(self, old self) }
@@ -180,6 +184,8 @@ pub fn Graph.cite(edit self, from: Str, to: Str) fails Problem {
 }
 
 pub fn Graph.get(self, id: Str) -> Record? {
+  claim terminates
+  claim never panics
   claim (result is not none) == @has(id)
   claim if result is some(record) {
     @is_kind(id, record.kind) and record.is_retracted == not @is_standing(id)
@@ -195,6 +201,8 @@ pub fn Graph.get(self, id: Str) -> Record? {
 
 // Returns the ids of all the records of one kind, in the order that they were added.
 pub fn Graph.ids(self, kind: Kind) -> List<Text> {
+  claim terminates
+  claim never panics
   claim every id: Text { result.has(id) == @is_kind(id, kind) }
   claim @are_in_order(result)
 
@@ -212,6 +220,8 @@ pub fn Graph.ids(self, kind: Kind) -> List<Text> {
 // Returns the independent origins that still stand behind a claim, or any other record, nearest
 // first. The list's size is the number of witnesses.
 pub fn Graph.origins(self, id: Str) -> List<Text> fails Problem {
+  claim terminates
+  claim never panics
   claim succeeds == @has(id)
   claim if succeeds {
     every origin: Text { result.has(origin) == @supports(origin, id) }
@@ -233,6 +243,8 @@ pub fn Graph.origins(self, id: Str) -> List<Text> fails Problem {
 
 // Returns a shortest standing trail to each of a record's origins, nearest first.
 pub fn Graph.trails(self, id: Str) -> List<Trail> fails Problem {
+  claim terminates
+  claim never panics
   claim succeeds == @has(id)
   claim if succeeds {
     every trail in result { @is_trail(trail, id) }
@@ -254,6 +266,8 @@ pub fn Graph.trails(self, id: Str) -> List<Trail> fails Problem {
 // search for each claim that led to the source. A second retraction is refused, since an empty
 // answer would suggest that the source had never mattered.
 pub fn Graph.retract(edit self, source: Str) -> Retraction fails Problem {
+  claim terminates
+  claim never panics
   claim succeeds == ((old self).is_standing(source) and not @is_kind(source, :claim))
   claim if fails { identical(self, old self) } else { @only_retracts(source, old self) }
 
@@ -361,6 +375,8 @@ pub fn Graph.retract(edit self, source: Str) -> Retraction fails Problem {
 // Retracts a source, if it's still standing, without working out which claims that affects. It
 // takes constant time, so it suits loading retractions that are already known.
 pub fn Graph.mark_retracted(edit self, source: Str) fails Problem {
+  claim terminates
+  claim never panics
   claim succeeds == (@has(source) and not @is_kind(source, :claim))
   claim if fails { identical(self, old self) } else { @only_retracts(source, old self) }
 

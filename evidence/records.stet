@@ -35,6 +35,9 @@ BadLine is Shown {
 // Builds the graph that a file describes. One bad line fails the whole file, since leaving out a
 // citation or a retraction would change the answers.
 pub fn load(text: Str) -> Graph fails BadLine {
+  claim terminates
+  claim never panics
+
   // A lone CR ends a line too, or it would hide the next record in a comment or a description.
   normalized = text.replace("\r\n", "\n").replace("\r", "\n")
   load_lines(normalized.lines())

@@ -82,7 +82,10 @@ pub fn search(links: [List<Size>], is_blocked: [Bool], start: Size) -> Reach {
     invariant reach.is_tree(links, is_blocked, start) and has_no_repeats(reach.nodes)
     invariant every node: Size { seen.has(node) == reach.nodes.has(node) }
     invariant is_expanded(links, is_blocked, reach.nodes, next)
+    decreases is_blocked.size - next
 
+    // No node is listed twice, so even a circle runs out of them.
+    proof pigeonhole_in_range(reach.nodes, node => Int(node), 0, is_blocked.size)
     from = reach.nodes[next]
     for done, to in links[from] {
       invariant next < reach.nodes.size and reach.nodes[next] == from
@@ -133,6 +136,7 @@ pub fn Reach.trail_to(
     invariant backward[0] == @nodes[position] and backward[backward.size - 1] == @nodes[at]
     invariant every i in 0..backward.size { is_open(is_blocked, backward[i]) }
     invariant every i in 1..backward.size { is_link(links, backward[i], backward[i - 1]) }
+    decreases at
 
     at = @parents[at]
     backward.push(@nodes[at])
