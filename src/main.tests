@@ -69,6 +69,56 @@ test "several sources are retracted in turn" with scenarios {
   })
 }
 
+test "a claim's lost origins are all named, nearest first" with scenarios {
+  expected = """
+    Retracting r affects 1 claim.
+      c loses z, a, and is now unsupported
+    The file is unchanged. To make this last, add the line: retract r
+    """
+
+  with_tool(() => {
+    write_file(
+      "two",
+      "claim c\nreport r\nreport s\norigin a\norigin z\ncite c -> r\ncite r -> s z\ncite s -> a",
+    )
+    expect run_command("retract two r") == prints(expected)
+  })
+}
+
+// Returns the origins that `trace` prints for a claim.
+fn traced_origins(file: Str, claim_id: Str) -> List<Text> {
+  output = run_command("trace {file} {claim_id}").stdout
+  output.lines().filter(line => line.contains(" -> ")).map(line => "{line.cut_last(' ').1 else ""}")
+}
+
+test "what retract foretells is what trace shows once its line is added" with scenarios {
+  source =
+    each("tip", "memo", "mayor", "herald", "courier", "radio", "blog", "wiki", "gazette", "digest")
+
+  // This leaves the claim "closure" with three origins, or with two.
+  earlier = each("digest", "mayor")
+  if source == earlier { return }
+  text = "{bridge}retract {earlier}\n"
+  with_tool(() => {
+    write_file("now", text)
+    output = run_command("retract now {source}").stdout
+    write_file("later", "{text}{output.cut_text("add the line: ").1 else ""}")
+    for claim_id in ["cracks", "closure", "bribe"] {
+      left = traced_origins("later", claim_id)
+      lost = traced_origins("now", claim_id).filter(origin => not left.has(origin))
+      outcome = match left.size {
+        0 => "is now unsupported"
+        1 => "has 1 independent origin left"
+        else => "has {left.size} independent origins left"
+      }
+
+      expect output.contains("  {claim_id} loses {lost.join(", ")}, and {outcome}\n")
+        == not lost.is_empty()
+      expect output.contains("  {claim_id} loses ") == not lost.is_empty()
+    }
+  })
+}
+
 test "a retraction in the file is applied" with scenarios {
   with_tool(() => {
     write_file("later", "{bridge}retract blog\n")
@@ -95,6 +145,8 @@ test "each failure has a message and an exit code" with scenarios {
     expect run_command("claims bad") == refuses(1, "line 2: no record has the id 'b'")
     expect run_command("trace bridge x") == refuses(1, "no record has the id 'x'")
     expect run_command("claims missing") == refuses(2, "\"missing\": no such file or folder")
+    write_file("latin1", concat(["claim caf", [0xe9]]))
+    expect run_command("claims latin1") == refuses(2, "\"latin1\": it isn't UTF-8 text")
     expect run_command("retract bridge tip tip") == refuses(1, "'tip' has already been retracted")
     expect run_command("retract bridge").exit_code == 2
     expect run_command("trace bridge").exit_code == 2
