@@ -31,7 +31,6 @@ proof fn nothing_lost_keeps_origins(graph: Graph, earlier: Graph, impact: networ
 
   id = graph.descriptions.key_at(impact.claim_node)
   if impact.lost.first() is some(node) {
-    prove earlier.network.supports(node, impact.claim_node)
     origin = graph.descriptions.key_at(node)
     prove earlier.supports(origin, id) and not graph.supports(origin, id)
   }
@@ -55,30 +54,6 @@ proof fn lists_are_ordered(
   require are_named(graph, impacts.filter(impact => impact.lost.is_empty()), unharmed)
   claim graph.are_in_order(affected) and graph.are_in_order(unharmed)
   claim are_distinct(affected + unharmed)
-
-  harmful = impacts.filter(impact => not impact.lost.is_empty())
-  harmless = impacts.filter(impact => impact.lost.is_empty())
-  prove every j in 0..impacts.size {
-    every i in 0..j { impacts[i].claim_node < impacts[j].claim_node }
-  }
-
-  prove every j in 0..harmful.size {
-    every i in 0..j { harmful[i].claim_node < harmful[j].claim_node }
-  }
-
-  prove every j in 0..harmless.size {
-    every i in 0..j { harmless[i].claim_node < harmless[j].claim_node }
-  }
-
-  prove every i in 0..affected.size { graph.place(affected[i]) == harmful[i].claim_node }
-  prove every i in 0..unharmed.size { graph.place(unharmed[i]) == harmless[i].claim_node }
-  prove every a in harmful {
-    every b in harmless { a.claim_node != b.claim_node }
-  }
-
-  prove every i in 0..affected.size {
-    every j in 0..unharmed.size { affected[i] != unharmed[j] }
-  }
 }
 
 proof fn trail_gives_support(graph: Graph, trail: Trail, id: Str) {
@@ -86,7 +61,6 @@ proof fn trail_gives_support(graph: Graph, trail: Trail, id: Str) {
   claim graph.supports(trail.origin, id)
 
   nodes = trail.ids.map(step => Size(graph.place(step)))
-  prove every i in 0..nodes.size { graph.descriptions.position(trail.ids[i]) == nodes[i] }
   walk.trail_leads(
     graph.network.cites,
     graph.network.is_retracted,

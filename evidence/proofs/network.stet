@@ -11,12 +11,10 @@ proof fn list_has_count(network: Network, node: Size, origins: [Size]) {
   counted = range_list(0, network.kinds.size)
     .filter(origin => origin >= 0 and network.supports(origin, node))
   listed = origins.map(origin => Int(origin))
-  prove counted.all_distinct(origin => origin)
   prove every origin in origins { counted.has(origin) } by {
     prove range_list(0, network.kinds.size)[origin] == origin
   }
 
-  prove every origin in counted { listed.has(origin) }
   pigeonhole(listed, origin => origin, counted)
   pigeonhole(counted, origin => origin, listed)
 }
