@@ -8,6 +8,9 @@
   trails?** Here it isn't. It's listed apart, as unharmed, since its citations still need a look.
 - **Can a claim be cited?** Here it can't. Allowing it would silently accept a citation that's
   written backward, from the article to the claim that it backs, and leave the claim unsupported.
+- **Does Unicode's line separator (U+2028) end a line of a file?** Here only LF, CR LF and CR do. An
+  editor that breaks the line there can show an entry which is really part of a comment or a
+  description. Ending the line there would refuse a pasted description that has one.
 
 ## Rules that must always hold
 1. One origin counts once, however many reports repeat it and however many routes lead to it.
@@ -33,5 +36,7 @@
 - A retraction lists claims in the order that they were added, and a claim's lost origins in the
   order that `origins` gave them just before.
 - In a file, a description can't begin with `->`, since that was meant as a citation.
+- Of several mistakes in a file, one is pointed out: the first in a keyword or a record, or else the
+  first in a citation or a retraction.
 - The command prints a record's tabs as spaces, and its other control characters as U+FFFD.
 - If one of several sources can't be retracted, the command prints only that error.

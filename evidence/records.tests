@@ -62,3 +62,8 @@ test "a mistake is reported with its line" {
 test "any text either loads or is refused" (start: Text, rest: Text, wrong: Wrong) {
   _ = complaint("claim c\nreport r\norigin o\n{start}{wrong.line}{rest}")
 }
+
+test "a mistake in a keyword or a record is pointed out before one in a citation" {
+  expect load("cite a -> b\nretract b\nclaim\nClaim a") fails BadLine { number: 3, .. }
+  expect load("claim a\nretract b\ncite a -> b") fails BadLine { number: 2, .. }
+}
