@@ -92,15 +92,29 @@ These hold of the library's calls, for every graph:
 - The origins that are listed are exactly those with an unretracted trail, and none is listed twice.
   So many routes count once, and a circle adds nothing and keeps nothing alive.
 - Each of those origins gets one trail, of real citations and unretracted records.
-- A retraction changes no other record and no citation, and an origin still counts if it has a
-  standing trail that avoids the retracted source.
-- A claim is listed as affected exactly when it lost an origin, with exactly the origins it lost.
+- `retract` and `mark_retracted` change no other record and no citation, and give nothing new
+  support. An origin still counts if it had a standing trail that avoids the retracted source.
+- A claim is listed as affected exactly when it lost an origin, with exactly the origins it lost,
+  each once. Its `standing_count` is the number that `origins` now lists, so it's 0 just when no
+  origin is left.
+- A claim is listed as unharmed exactly when it had a standing trail to the source, and lost no
+  origin. Both lists are in the order that the claims were added, and no claim is listed twice.
 - Adding, citing and retracting are refused just when they should be (an unknown or repeated id, an
   origin that cites, a claim that's cited or retracted, a second `retract`), and then change nothing.
+- `get` gives back the record that was added, and says whether it's retracted. `ids` lists every
+  record of a kind once, in the order that they were added.
+- If a file loads, the graph has every record's id and kind, every citation and every retraction on
+  its lines, and no line has an unknown keyword. Cutting the text into lines, and the keyword and a
+  record's id off a line, is only tested.
+- Each call in the table above ends, even in a circle, and doesn't panic. That leaves out running
+  out of memory, and says nothing of how long a call takes.
 
 ## What's only tested
-- Against a slow model: that trails are shortest and nearest first, a retraction's `unharmed` list
-  and `standing_count`, and the order of its claims.
-- By examples: `get` and `ids`, reading the file, and all that the command prints.
-- The proofs are about calls that return. That calls end, and don't panic, is tested, on graphs of up
-  to a million records. Indexes are checked at run time.
+- Against a slow model: that trails are shortest, which one wins a tie, the order of origins and of
+  lost origins, and which `Problem` a refusal gives.
+- On generated files: that a file with no mistake loads, that its graph is just the one that its
+  entries give as calls, descriptions included, and that a bad line is pointed out by its number.
+- By examples: all that the command prints, and its exit codes. For each source in the demo, what
+  `retract` foretells is compared with what `trace` shows once the retraction is in the file.
+- The built command is run on graphs of up to a million records. No test checks the times and the
+  memory that are given above.
