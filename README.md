@@ -110,11 +110,12 @@ These hold of the library's calls, for every graph:
   out of memory, and says nothing of how long a call takes.
 
 ## What's only tested
-- Against a slow model: that trails are shortest, which one wins a tie, the order of origins and of
-  lost origins, and which `Problem` a refusal gives.
+- Against a slow model: that trails are shortest, which one wins a tie, and the order of origins and
+  of lost origins.
 - On generated files: that a file with no mistake loads, that its graph is just the one that its
   entries give as calls, descriptions included, and that a bad line is pointed out by its number.
-- By examples: all that the command prints, and its exit codes. For each source in the demo, what
-  `retract` foretells is compared with what `trace` shows once the retraction is in the file.
+- By examples: which `Problem` a refusal gives, all that the command prints, and its exit codes. For
+  each source in the demo, what `retract` foretells is compared with what `trace` shows once the
+  retraction is in the file.
 - The built command is run on graphs of up to a million records. No test checks the times and the
   memory that are given above.
