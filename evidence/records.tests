@@ -36,6 +36,13 @@ test "each kind of line ending is read, and counts as one line" {
   expect load("claim a{ending}{ending}claim a") fails BadLine { number: 3, .. }
 }
 
+test "a retraction after a line separator isn't lost in a comment" {
+  expect load("claim c\norigin o\ncite c -> o\n# Withdrawn\u{2028}retract o\n") fails BadLine {
+    number: 4,
+    ..,
+  }
+}
+
 test "an empty file has no records" { expect load("").ids(:claim).is_empty() }
 
 table Wrong         | line: Str          | reason: Str {
