@@ -201,6 +201,34 @@ test "an id that's used twice is pointed out at its second line" (
     == BadLine { number: second + 1, mistake: :refused(:duplicate_id(name.id)) }
 }
 
+// Unicode's line breaks other than CR and LF. Some editors start a new line at them, and some
+// don't.
+const odd_breaks: List<Text> = ["\u{b}", "\u{c}", "\u{85}", "\u{2028}", "\u{2029}"]
+
+test "an entry that only some editors show on a line of its own is pointed out" (seed: u64) {
+  var rng = random.new(seed)
+  lines = valid_lines(edit rng)
+  texts = lines.map(line => words_of(line).join(" "))
+  for at in 1..lines.size {
+    if lines[at - 1] is :blank or lines[at] is :blank | :commented_out(_) { continue }
+    var gap: Text = pick(edit rng, ["", " ", "\t"])
+    for _ in 0..=rng.below(2) {
+      gap.add(pick(edit rng, odd_breaks) + pick(edit rng, ["", " ", "\t"]))
+    }
+
+    expect refusal(texts[..at].join("\n") + gap + texts[at..].join("\n"))?.number == at
+  }
+}
+
+test "a pasted line break that hides no entry stays in its description or comment" {
+  pasted = "The Herald,{each(odd_breaks)}{each("3 March", "reported late", "# retract o")}"
+  expect records.load("# {pasted}\norigin o {pasted}").get("o")?.description == pasted
+}
+
+test "a page break can come before an entry" {
+  expect records.load("claim a\n\u{c}claim b\n\u{c}\nclaim c").ids(:claim) == ["a", "b", "c"]
+}
+
 fn refusal(text: Str) -> BadLine? {
   _ = records.load(text) catch bad_line { return bad_line }
   none
