@@ -8,9 +8,6 @@
   trails?** Here it isn't. It's listed apart, as unharmed, since its citations still need a look.
 - **Can a claim be cited?** Here it can't. Allowing it would silently accept a citation that's
   written backward, from the article to the claim that it backs, and leave the claim unsupported.
-- **Does Unicode's line separator (U+2028) end a line of a file?** Here only LF, CR LF and CR do. An
-  editor that breaks the line there can show an entry which is really part of a comment or a
-  description. Ending the line there would refuse a pasted description that has one.
 
 ## Rules that must always hold
 1. One origin counts once, however many reports repeat it and however many routes lead to it.
@@ -36,6 +33,9 @@
 - A retraction lists claims in the order that they were added, and a claim's lost origins in the
   order that `origins` gave them just before.
 - In a file, a description can't begin with `->`, since that was meant as a citation.
+- Only LF, CR LF and CR end a line. Editors disagree about Unicode's other breaks (VT, FF, NEL,
+  U+2028 and U+2029), so a line is refused if a keyword follows one of those in the middle of it.
+  Before any other word, even a mistyped keyword, the break is part of the description or comment.
 - Of several mistakes in a file, one is pointed out: the first in a keyword or a record, or else the
   first in a citation or a retraction.
 - The command prints a record's tabs as spaces, and its other control characters as U+FFFD.

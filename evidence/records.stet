@@ -12,9 +12,14 @@ pub module
 
 part proofs/records
 
+import unicode
 import ./evidence { Graph, Kind, Problem }
 
-pub type Mistake = unknown_keyword(Text) | malformed(usage: Text) | refused(Problem)
+pub type Mistake =
+  | unknown_keyword(Text)
+  | malformed(usage: Text)
+  | refused(Problem)
+  | hidden_entry(keyword: Text)
 
 // Lines are numbered from 1.
 pub data BadLine { number: Int, mistake: Mistake }
@@ -26,6 +31,8 @@ BadLine is Shown {
         "expected claim, report, origin, cite or retract, but found '{word}'"
       :malformed(usage) => "expected '{usage}'"
       :refused(problem) => "{problem}"
+      :hidden_entry(keyword) =>
+        "'{keyword}' follows an unusual line break: replace that with a newline or a space"
     }
 
     "line {@number}: {reason}"
@@ -85,13 +92,30 @@ fn at_line(index: Int, read_line: fn() fails Mistake | Problem) fails BadLine {
 fn read_record(edit graph: Graph, line: Str) {
   claim if succeeds { has_record(graph, line) and keeps_records(graph, old graph) }
 
+  refuse_hidden_entry(line)
   (keyword, rest) = cut_word(line)
   if keyword.is_empty() or keyword.starts_with("#") { return }
   if Kind.from_name(keyword) is some(kind) {
     add_record(edit graph, kind, rest)
-  } else if keyword != "cite" and keyword != "retract" {
+  } else if not is_keyword(keyword) {
     fail Mistake.unknown_keyword(keyword)
   }
+}
+
+// What follows an odd break is a line of its own in some editors, and part of a comment or a
+// description in others. If it reads as an entry, either guess could change the answers unseen.
+fn refuse_hidden_entry(line: Str) fails Mistake {
+  for part in unicode.split_where(line.trim(), is_odd_break)[1..] {
+    (word, _) = cut_word(part)
+    if is_keyword(word) { fail :hidden_entry(word) }
+  }
+}
+
+// These are Unicode's line breaks, other than CR and LF.
+fn is_odd_break(c: Char) -> Bool { c is '\u{b}' | '\u{c}' | '\u{85}' | '\u{2028}' | '\u{2029}' }
+
+fn is_keyword(word: Str) -> Bool {
+  Kind.from_name(word) is not none or word == "cite" or word == "retract"
 }
 
 // Applies the line's citations or retractions, if it has any.

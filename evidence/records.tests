@@ -37,10 +37,8 @@ test "each kind of line ending is read, and counts as one line" {
 }
 
 test "a retraction after a line separator isn't lost in a comment" {
-  expect load("claim c\norigin o\ncite c -> o\n# Withdrawn\u{2028}retract o\n") fails BadLine {
-    number: 4,
-    ..,
-  }
+  expect complaint("claim c\norigin o\ncite c -> o\n# Withdrawn\u{2028}retract o\n")
+    == "line 4: 'retract' follows an unusual line break: replace that with a newline or a space"
 }
 
 test "an empty file has no records" { expect load("").ids(:claim).is_empty() }

@@ -216,7 +216,8 @@ test "an entry that only some editors show on a line of its own is pointed out" 
       gap.add(pick(edit rng, odd_breaks) + pick(edit rng, ["", " ", "\t"]))
     }
 
-    expect refusal(texts[..at].join("\n") + gap + texts[at..].join("\n"))?.number == at
+    expect refusal(texts[..at].join("\n") + gap + texts[at..].join("\n"))
+      == BadLine { number: at, mistake: :hidden_entry(words_of(lines[at])[0]) }
   }
 }
 
