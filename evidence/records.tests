@@ -64,6 +64,16 @@ test "a mistake is reported with its line" {
   expect complaint("claim c\nreport r\norigin o\n{wrong.line}\n") == "line 4: {wrong.reason}"
 }
 
+test "a citation on a record's line isn't lost after a no-break space" {
+  expect complaint("claim c\norigin o\ncite c -> r\nreport r \u{a0}-> o\n")
+    == "line 4: expected 'cite ID -> SOURCE...'"
+}
+
+test "an arrow isn't taken for a missing id" {
+  expect complaint("claim c\nreport r\norigin o\nreport -> o\ncite c -> r -> o\nretract r\n")
+    == "line 4: expected 'cite ID -> SOURCE...'"
+}
+
 test "any text either loads or is refused" (start: Text, rest: Text, wrong: Wrong) {
   _ = complaint("claim c\nreport r\norigin o\n{start}{wrong.line}{rest}")
 }
