@@ -188,6 +188,27 @@ test "a bad line is pointed out, wherever it is" (seed: u64) {
   }
 }
 
+// Up to two spaces, of any kinds that a word processor or a keyboard might give.
+fn some_spaces(edit rng: random.Rng) -> Text {
+  spaces: List<Text> = ["", " ", "\t", "\u{a0}", "\u{2009}", "\u{202f}", "\u{3000}"]
+  pick(edit rng, spaces) + pick(edit rng, spaces)
+}
+
+test "a citation on a record's line is pointed out, however it's spaced" (seed: u64, kind: Kind) {
+  var rng = random.new(seed)
+  for _ in 0..20 {
+    id: Text = pick(edit rng, ["", "new", "https://a.example/é#1"])
+    arrow = "{some_spaces(edit rng)}->{some_spaces(edit rng)}"
+    text = "origin o\n{kind.name} {id}{arrow}o"
+    if arrow == "->" and not id.is_empty() {
+      // With no space at all, it's one word.
+      expect records.load(text).get("{id}->o")?.kind == kind
+    } else {
+      expect refusal(text) == BadLine { number: 2, mistake: :malformed("cite ID -> SOURCE...") }
+    }
+  }
+}
+
 test "an id that's used twice is pointed out at its second line" (
   seed: u64,
   name: Name,
