@@ -32,7 +32,8 @@
   also orders origins that are equally near.
 - A retraction lists claims in the order that they were added, and a claim's lost origins in the
   order that `origins` gave them just before.
-- In a file, a description can't begin with `->`, since that was meant as a citation.
+- In a file, an id can't begin or end with `->`, and a description can't begin with it, since that
+  was meant as a citation. For this rule, any Unicode space counts as a space.
 - Only LF, CR LF and CR end a line. Editors disagree about Unicode's other breaks (VT, FF, NEL,
   U+2028 and U+2029), so a line is refused if a keyword follows one of those in the middle of it.
   Before any other word, even a mistyped keyword, the break is part of the description or comment.

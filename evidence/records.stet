@@ -133,9 +133,17 @@ fn add_record(edit graph: Graph, kind: Kind, rest: Str) {
   (id, description) = cut_word(rest)
   if id.is_empty() { fail Mistake.malformed("{kind.name} ID DESCRIPTION") }
 
-  // This was meant as a citation, which would be lost if it were taken for a description.
-  if description.starts_with("->") { fail Mistake.malformed(cite_usage) }
+  // This was meant as a citation, which would be lost if it were taken for an id or a description.
+  if has_loose_arrow(id) or unicode.trim(description).starts_with("->") {
+    fail Mistake.malformed(cite_usage)
+  }
+
   graph.add(kind, id, description)
+}
+
+// There's an arrow at one end of the id, or next to a space in it, such as a no-break space.
+fn has_loose_arrow(id: Str) -> Bool {
+  unicode.words(id).any(word => word.starts_with("->") or word.ends_with("->"))
 }
 
 const cite_usage = "cite ID -> SOURCE..."

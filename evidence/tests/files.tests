@@ -188,17 +188,14 @@ test "a bad line is pointed out, wherever it is" (seed: u64) {
   }
 }
 
-// Up to two spaces, of any kinds that a word processor or a keyboard might give.
-fn some_spaces(edit rng: random.Rng) -> Text {
-  spaces: List<Text> = ["", " ", "\t", "\u{a0}", "\u{2009}", "\u{202f}", "\u{3000}"]
-  pick(edit rng, spaces) + pick(edit rng, spaces)
-}
+// A word processor or a keyboard might give any of these.
+const spaces: List<Text> = ["", " ", "\t", "\u{a0}", "\u{2009}", "\u{202f}", "\u{3000}"]
 
-test "a citation on a record's line is pointed out, however it's spaced" (seed: u64, kind: Kind) {
-  var rng = random.new(seed)
-  for _ in 0..20 {
-    id: Text = pick(edit rng, ["", "new", "https://a.example/é#1"])
-    arrow = "{some_spaces(edit rng)}->{some_spaces(edit rng)}"
+test "a citation on a record's line is pointed out, however it's spaced" {
+  kind = each(Kind.all)
+  id: Text = each("", "new", "https://a.example/é#1")
+  gaps = spaces.flat_map(first => spaces.map(second => first + second))
+  for arrow in gaps.flat_map(left => gaps.map(right => "{left}->{right}")) {
     text = "origin o\n{kind.name} {id}{arrow}o"
     if arrow == "->" and not id.is_empty() {
       // With no space at all, it's one word.
