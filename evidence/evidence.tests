@@ -61,6 +61,12 @@ test "a mistake is refused, and changes nothing" {
   expect graph == rumor()
 }
 
+test "a citation that's repeated leaves nothing more to search" {
+  var graph = rumor()
+  graph.cite("d", "tip")
+  expect graph == rumor()
+}
+
 test "a circle can't keep a claim alive once its origin is retracted" {
   var graph = rumor()
   loss = Loss { claim_id: "cracks", lost: ["tip"], standing_count: 0 }

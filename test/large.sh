@@ -49,3 +49,13 @@ expect_line 'c: 1 independent origin'
 "$PROGRAM" retract ladder a100 b100 > out
 expect_line '  c led to a100, but loses no origin'
 expect_line '  c loses o, and is now unsupported'
+
+# An export that writes out each claim's whole trail, and so repeats one citation 200,000 times.
+# It takes well under a second, but minutes if each claim's search goes through every repeat.
+awk 'BEGIN {
+  print "report wire\norigin o"
+  for (i = 0; i < 200000; i++) print "claim c" i "\ncite c" i " -> wire\ncite wire -> o"
+}' > repeats
+
+timeout 30 "$PROGRAM" claims repeats > out
+[ "$(grep -c ': 1 independent origin$' out)" -eq 200000 ]
