@@ -159,7 +159,7 @@ pub fn Graph.cite(edit self, from: Str, to: Str) fails Problem {
   claim never panics
   claim succeeds
     == (@has(from) and @has(to) and not @is_kind(from, :origin) and not @is_kind(to, :claim))
-  claim if fails { identical(self, old self) }
+  claim if fails or (old self).has_citation(from, to) { identical(self, old self) }
   claim every id: Text {
     @get(id) == (old self).get(id) and @place(id) == (old self).place(id)
   }

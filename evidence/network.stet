@@ -26,6 +26,11 @@ pub type Network {
   claim @is_retracted.size == @kinds.size and @cites.size == @kinds.size
   claim @cited_by.size == @kinds.size and walk.are_mirrored(@cites, @cited_by)
 
+  // A citation is stored once, so a search's work doesn't grow with how often it was repeated.
+  claim every node in 0..@kinds.size {
+    walk.has_no_repeats(@cites[node]) and walk.has_no_repeats(@cited_by[node])
+  }
+
 pub spec fn Network.is_kind(self, node: Size, kind: Kind) -> Bool {
   node < @kinds.size and @kinds[node] == kind
 }
