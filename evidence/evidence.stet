@@ -153,7 +153,7 @@ pub fn Graph.add(edit self, kind: Kind, id: Str, description: Str = "") fails Pr
   _ = @network.add(kind)
 }
 
-// Records that a claim or a report cites a source. Citing it again changes no answer.
+// Records that a claim or a report cites a source. Citing it again changes nothing.
 pub fn Graph.cite(edit self, from: Str, to: Str) fails Problem {
   claim terminates
   claim never panics

@@ -70,16 +70,25 @@ pub fn Network.add(edit self, kind: Kind) -> Size {
   @kinds.size - 1
 }
 
-// A citation that's repeated is stored again, which is harmless, since a search visits a node once.
+// Records a citation, unless it's there already.
 pub fn Network.cite(edit self, from: Size, to: Size) {
   require from < @kinds.size and to < @kinds.size
   claim @kinds == old @kinds and @is_retracted == old @is_retracted
+  claim if (old self).has_citation(from, to) { identical(self, old self) }
   claim every a: Size {
     every b: Size {
       @has_citation(a, b) == ((old self).has_citation(a, b) or (a == from and b == to))
     }
   }
 
+  // Either list would tell. The shorter keeps this quick for a record with very many citations.
+  is_repeat = if @cites[from].size <= @cited_by[to].size {
+    @cites[from].has(to)
+  } else {
+    @cited_by[to].has(from)
+  }
+
+  if is_repeat { return }
   @cites[from].push(to)
   @cited_by[to].push(from)
 }
