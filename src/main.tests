@@ -85,6 +85,43 @@ test "a claim's lost origins are all named, nearest first" with scenarios {
   })
 }
 
+// Each claim c0, c1... has all the origins through "wire" alone. Each of d0, d1... cites "wire",
+// and the origins directly too.
+fn wire_story(origins: [Text], claim_count: Int) -> Text {
+  var text = "report wire\ncite wire -> {origins.join(" ")}\n"
+  for origin in origins { text.add("origin {origin}\n") }
+  for i in 0..claim_count {
+    text.add("claim c{i}\ncite c{i} -> wire\n")
+    text.add("claim d{i}\ncite d{i} -> wire {origins.join(" ")}\n")
+  }
+
+  text
+}
+
+test "a long answer leaves out no claim, origin or trail" with scenarios {
+  origins = List.filled_by(each(2, 120), i => "o{i}")
+  claim_count = each(2, 120)
+  count = "{origins.size} independent origins"
+  counts = List.filled_by(claim_count, i => "c{i}: {count}\nd{i}: {count}")
+  trails = origins.map(origin => "  {origin}\n    c0 -> wire -> {origin}")
+  affected =
+    List.filled_by(claim_count, i => "  c{i} loses {origins.join(", ")}, and is now unsupported")
+  unharmed = List.filled_by(claim_count, i => "  d{i} led to wire, but loses no origin")
+  retraction = """
+    Retracting wire affects {claim_count} claims.
+    {affected.join("\n")}
+    {unharmed.join("\n")}
+    The file is unchanged. To make this last, add the line: retract wire
+    """
+
+  with_tool(() => {
+    write_file("story", wire_story(origins, claim_count))
+    expect run_command("claims story") == prints(counts.join("\n"))
+    expect run_command("trace story c0") == prints("c0: {count}\n{trails.join("\n")}")
+    expect run_command("retract story wire") == prints(retraction)
+  })
+}
+
 // Returns the origins that `trace` prints for a claim.
 fn traced_origins(file: Str, claim_id: Str) -> List<Text> {
   output = run_command("trace {file} {claim_id}").stdout
