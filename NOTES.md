@@ -8,6 +8,19 @@
   trails?** Here it isn't. It's listed apart, as unharmed, since its citations still need a look.
 - **Can a claim be cited?** Here it can't. Allowing it would silently accept a citation that's
   written backward, from the article to the claim that it backs, and leave the claim unsupported.
+- **Should ids that look the same be refused?** Here they're different records. So `café` with its
+  accent spelled in two ways, or a URL with and without a trailing no-break space, can be added and
+  cited twice. It then counts as two witnesses, and retracting one leaves the other. Refusing them
+  would need a rule for what looks the same, and would stop some files from loading.
+- **Is an arrow later on a record's line a citation?** Here it isn't: `report r The Herald -> memo`
+  has a description, `report r->memo` has an id, and neither cites anything. Refusing them would
+  catch that slip, but would also refuse a headline such as "Prices 5 -> 7".
+- **Should the command print direction marks?** Here they become U+FFFD, so that a record can't
+  reorder a line. That mars some Arabic and Hebrew. And if an id has one, the `retract` line that
+  the command suggests is refused once it's in the file.
+- **Is one search for each claim fast enough?** It takes half a minute when 1,000 claims each lead
+  to 100,000 tangled reports, and `retract` can take that long for each source. Sharing the work
+  between claims would need a new search, and new proofs.
 
 ## Rules that must always hold
 1. One origin counts once, however many reports repeat it and however many routes lead to it.

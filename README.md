@@ -83,9 +83,9 @@ A call that's refused fails with a `Problem`, or for `load` a `BadLine`. The gra
 To ask "what if", retract from a copy of it.
 
 Each claim that's asked about, or that a retraction reaches, costs one search of the records that it
-leads to. Loading and tracing a circle of a million reports takes under a second and 300 MB, as does
-a retraction that affects 300,000 claims with short trails. The slow case is many claims over one
-large tangle: 1,000 claims that each lead to 100,000 reports take about 35 seconds.
+leads to. Loading and tracing a circle of a million reports takes under a second and about 300 MB, as
+does a retraction that affects 300,000 claims with short trails. The slow case is many claims over
+one large tangle: 1,000 claims that each lead to 100,000 reports take about 35 seconds.
 
 ## What's proved
 These hold of the library's calls, for every graph:
@@ -101,11 +101,12 @@ These hold of the library's calls, for every graph:
   origin. Both lists are in the order that the claims were added, and no claim is listed twice.
 - Adding, citing and retracting are refused just when they should be (an unknown or repeated id, an
   origin that cites, a claim that's cited or retracted, a second `retract`), and then change nothing.
+- Repeating a citation changes nothing, and it isn't stored again.
 - `get` gives back the record that was added, and says whether it's retracted. `ids` lists every
   record of a kind once, in the order that they were added.
 - If a file loads, the graph has every record's id and kind, every citation and every retraction on
-  its lines, and no line has an unknown keyword. Cutting the text into lines, and the keyword and a
-  record's id off a line, is only tested.
+  its lines, and no line has an unknown keyword. Cutting the text into lines and words is only
+  tested, and so is that the graph has nothing else, such as a retraction that's on no line.
 - Each call in the table above ends, even in a circle, and doesn't panic. That leaves out running
   out of memory, and says nothing of how long a call takes.
 
@@ -114,6 +115,7 @@ These hold of the library's calls, for every graph:
   of lost origins.
 - On generated files: that a file with no mistake loads, that its graph is just the one that its
   entries give as calls, descriptions included, and that a bad line is pointed out by its number.
+  That includes an entry behind an unusual line break, and a citation on a record's line.
 - By examples: which `Problem` a refusal gives, all that the command prints, and its exit codes. For
   each source in the demo, what `retract` foretells is compared with what `trace` shows once the
   retraction is in the file.
