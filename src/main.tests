@@ -189,3 +189,18 @@ test "each failure has a message and an exit code" with scenarios {
     expect run_command("trace bridge").exit_code == 2
   })
 }
+
+test "an error shows the invisible character that caused it" with scenarios {
+  with_tool(() => {
+    write_file("joined", "claim c\norigin o\n\u{feff}cite c -> o")
+    expect run_command("claims joined") == refuses(
+      1,
+      "line 3: expected claim, report, origin, cite or retract, but found '<U+FEFF>cite'",
+    )
+    write_file("pasted", "claim c\norigin memo\ncite c -> memo\u{200b}")
+    expect run_command("claims pasted") == refuses(1, "line 3: no record has the id 'memo<U+200B>'")
+
+    write_file("marked", "\u{feff}claim c\norigin o\ncite c -> o")
+    expect run_command("claims marked") == prints("c: 1 independent origin")
+  })
+}
