@@ -1,5 +1,6 @@
 // These tests run the real main on a simulated machine.
 
+import shlex
 import server/scenarios { CommandResult, read_file, run_command, write_file }
 
 const bridge: Str = embed "../demo/bridge.txt"
@@ -202,5 +203,59 @@ test "an error shows the invisible character that caused it" with scenarios {
 
     write_file("marked", "\u{feff}claim c\norigin o\ncite c -> o")
     expect run_command("claims marked") == prints("c: 1 independent origin")
+  })
+}
+
+// Characters that can be in a word, and how an error has to show each.
+table Odd           | text: Str   | shown: Str {
+  start_of_heading  | "\u{1}"     | "<U+0001>"
+  escape            | "\u{1b}"    | "<U+001B>"
+  delete            | "\u{7f}"    | "<U+007F>"
+  last_control      | "\u{9f}"    | "<U+009F>"
+  no_break_space    | "\u{a0}"    | "<U+00A0>"
+  soft_hyphen       | "\u{ad}"    | "<U+00AD>"
+  zero_width_space  | "\u{200b}"  | "<U+200B>"
+  right_to_left     | "\u{200f}"  | "<U+200F>"
+  line_separator    | "\u{2028}"  | "<U+2028>"
+  ideographic_space | "\u{3000}"  | "<U+3000>"
+  hangul_filler     | "\u{3164}"  | "<U+3164>"
+  variation         | "\u{fe0f}"  | "<U+FE0F>"
+  byte_order_mark   | "\u{feff}"  | "<U+FEFF>"
+  tag               | "\u{e0041}" | "<U+E0041>"
+  accented          | "é"         | "é"
+  combining_accent  | "\u{301}"   | "\u{301}"
+  replacement       | "\u{fffd}"  | "\u{fffd}"
+  emoji             | "\u{1f4f0}" | "\u{1f4f0}"
+}
+
+test "an error shows just the characters that can't be seen by their codes" with scenarios {
+  with_tool(() => {
+    for odd in Odd.all {
+      word = "{odd.text}x{odd.text}"
+      unknown = "no record has the id '{odd.shown}x{odd.shown}'"
+      for line in ["cite c -> {word}", "cite {word} -> o", "retract o {word}"] {
+        write_file("odd", "claim c\norigin o\n{line}")
+        expect run_command("claims odd") == refuses(1, "line 3: {unknown}")
+      }
+
+      for command in ["trace", "retract"] {
+        expect run_command(shlex.join([command, "bridge", word])) == refuses(1, unknown)
+      }
+
+      write_file("odd", "claim c\n{word}")
+      expect run_command("claims odd").stderr.ends_with(" found '{odd.shown}x{odd.shown}'\n")
+    }
+
+    expect run_command("trace bridge 'a b\tc\n'")
+      == refuses(1, "no record has the id 'a b<U+0009>c<U+000A>'")
+  })
+}
+
+test "a bad command line shows its invisible characters too" with scenarios {
+  with_tool(() => {
+    expect run_command("claims\u{200b} bridge")
+      == refuses(2, "unknown command \"claims<U+200B>\". Did you mean claims? (see --help)")
+    expect run_command("claims bridge\u{200b}")
+      == refuses(2, "\"bridge<U+200B>\": no such file or folder")
   })
 }
