@@ -53,4 +53,6 @@
 - Of several mistakes in a file, one is pointed out: the first in a keyword or a record, or else the
   first in a citation or a retraction.
 - The command prints a record's tabs as spaces, and its other control characters as U+FFFD.
+- An error writes codes such as `<U+200B>` in a file's name and in a mistyped command or option too.
+  But there a control character or a direction mark is written as its bytes, such as `\x1b`.
 - If one of several sources can't be retracted, the command prints only that error.

@@ -28,7 +28,9 @@ claim to it with nothing retracted on the way.
 
 `retract` takes several sources too, and applies them in turn. The exit code is 1 for a mistake in
 the records or an id that's refused, 2 for a bad command line or an unreadable file, and 3 if output
-was lost.
+was lost. Where an error quotes an id or a word, a character that can't be seen is written as its
+code, such as `<U+FEFF>`. That goes for control characters, Unicode's default-ignorable ones, and
+every space but the plain one.
 
 The file is UTF-8, with one entry on each line, in any order. An id is any word, such as a URL, and
 the description after it is optional. Read `->` as "cites".

@@ -2,6 +2,7 @@
 
 import evidence { Graph, Retraction }
 import printf
+import unicode
 
 // Every claim, with the number of origins that stand behind it.
 pub fn claims(graph: Graph) -> List<Text> {
@@ -58,6 +59,20 @@ pub fn printable(lines: [Text]) -> Text {
   }
 
   output
+}
+
+// Writes each character that can't be seen as its code, since it may be what an error is about.
+pub fn with_codes(message: Str) -> Text {
+  var output = ""
+  for c in message.chars {
+    if is_hidden(c) { output.add("<U+{Int(c).hex(4).upper_ascii()}>") } else { output.push_char(c) }
+  }
+
+  output
+}
+
+fn is_hidden(c: Char) -> Bool {
+  unicode.category(c) == :control or unicode.is_default_ignorable(c) or (c.is_space() and c != ' ')
 }
 
 fn label(graph: Graph, id: Str) -> Text {

@@ -30,11 +30,12 @@ fn answer(command: Command) -> List<Text> {
 }
 
 fn report(exit_code: u8, message: Str) -> u8 {
-  io.report(exit_code, "evidence: {system.unquoted_line(message)}")
+  io.report(exit_code, "evidence: {system.unquoted_line(answers.with_codes(message))}")
 }
 
 fn main() -> u8 {
-  options = cli.read<Options>("evidence") catch e { return cli.report(e) }
+  options = cli.read<Options>("evidence") catch e { return report(2, "{e} (see --help)") }
+
   lines = answer(options.command) catch e {
     return match e {
       records.BadLine(line) => report(1, "{line}")
