@@ -61,6 +61,20 @@ test "a mistake is refused, and changes nothing" {
   expect graph == rumor()
 }
 
+test "an id that looks the same as an earlier one is refused, and changes nothing" {
+  var graph = Graph.new()
+  graph.add(:origin, "caf\u{e9}")
+  earlier = copy graph
+  expect graph.add(:report, "cafe\u{301}") fails _
+  expect graph == earlier
+
+  graph.add(:origin, "cafe")
+  graph.add(:origin, "Caf\u{e9}")
+  graph.add(:origin, "Smith memo")
+  expect graph.add(:origin, "Smith\u{a0}memo") fails _
+  graph.add(:origin, "Smithmemo")
+}
+
 test "a citation that's repeated leaves nothing more to search" {
   var graph = rumor()
   graph.cite("d", "tip")

@@ -259,3 +259,27 @@ test "a bad command line shows its invisible characters too" with scenarios {
       == refuses(2, "\"bridge<U+200B>\": no such file or folder")
   })
 }
+
+test "one memo can't be two witnesses" with scenarios {
+  odd = each(Odd.zero_width_space, Odd.no_break_space)
+  with_tool(() => {
+    write_file(
+      "twins",
+      "claim c\norigin memo\norigin memo{odd.text}\ncite c -> memo memo{odd.text}",
+    )
+    expect run_command("claims twins")
+      == refuses(1, "line 3: the id 'memo{odd.shown}' looks the same as the earlier id 'memo'")
+  })
+}
+
+test "an id with an invisible character and no twin is used just as it's written" with scenarios {
+  records = "claim c\norigin a\u{200c}b"
+  with_tool(() => {
+    write_file("exact", "{records}\ncite c -> a\u{200c}b")
+    expect run_command("claims exact") == prints("c: 1 independent origin")
+    expect run_command("trace exact c")
+      == prints("c: 1 independent origin\n  a\u{200c}b\n    c -> a\u{200c}b")
+    write_file("retyped", "{records}\ncite c -> ab")
+    expect run_command("claims retyped") == refuses(1, "line 3: no record has the id 'ab'")
+  })
+}
