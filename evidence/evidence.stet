@@ -14,6 +14,7 @@ pub module
 
 part proofs/evidence
 
+import ./looks
 import ./network { Network }
 import ./walk
 
@@ -59,6 +60,9 @@ Problem is Shown {
 // A record's position in `descriptions` is its number in `network`. Records are never removed.
 pub type Graph { descriptions: Map<Text, Text>, network: Network }
   claim @descriptions.size == @network.kinds.size
+
+  // No two records have ids that look the same, so one source can't pass for two.
+  claim looks.all_differ(@descriptions)
 
 pub spec fn Graph.has(self, id: Str) -> Bool { @descriptions.has(id) }
 
