@@ -8,10 +8,6 @@
   trails?** Here it isn't. It's listed apart, as unharmed, since its citations still need a look.
 - **Can a claim be cited?** Here it can't. Allowing it would silently accept a citation that's
   written backward, from the article to the claim that it backs, and leave the claim unsupported.
-- **Should ids that look the same be refused?** Here they're different records. So `café` with its
-  accent spelled in two ways, or a URL with and without a trailing no-break space, can be added and
-  cited twice. It then counts as two witnesses, and retracting one leaves the other. Refusing them
-  would need a rule for what looks the same, and would stop some files from loading.
 - **Is an arrow later on a record's line a citation?** Here it isn't: `report r The Herald -> memo`
   has a description, `report r->memo` has an id, and neither cites anything. Refusing them would
   catch that slip, but would also refuse a headline such as "Prices 5 -> 7".
@@ -33,10 +29,13 @@
    other claim as affected.
 6. An entry that can't be right, such as a citation of an id that doesn't exist, is refused and
    pointed out. It's never skipped.
+7. No two records have ids that look the same.
 
 ## Other rules
-- Ids are compared exactly, and origins with different ids are taken to be independent. One
-  interview that's recorded under two ids counts twice.
+- Origins whose ids look different are taken to be independent. One interview that's recorded under
+  two such ids counts twice.
+- A Unicode space is any character with the property White_Space, which includes tabs and line
+  breaks. Two spaces in the middle of an id look different from one.
 - A retraction is for good. A later citation of that source is accepted, and gives no support.
 - Repeating a citation, or a `retract` line in a file, changes nothing. `retract`, as a call or a
   command, refuses a source that's already retracted.

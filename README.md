@@ -43,6 +43,13 @@ the description after it is optional. Read `->` as "cites".
     cite    herald -> memo
     retract herald
 
+### Ids that look the same
+A record is refused if its id looks the same as an earlier record's, of any kind, in a file or in the
+library's `add`. Two ids look the same if they're equal once Unicode's default-ignorable characters
+are left out, every Unicode space is read as a plain one, spaces at the ends are dropped, and both
+are put in NFC. Case matters. Ids are still stored, looked up and printed exactly as written.
+**Other look-alikes, such as a Latin and a Cyrillic `a`, still count twice.**
+
 ## The library
 Add it to your project with `stet add path/to/evidence checks/evidence`, where the path is that of
 the evidence/ folder here.
@@ -101,8 +108,10 @@ These hold of the library's calls, for every graph:
   origin is left.
 - A claim is listed as unharmed exactly when it had a standing trail to the source, and lost no
   origin. Both lists are in the order that the claims were added, and no claim is listed twice.
-- Adding, citing and retracting are refused just when they should be (an unknown or repeated id, an
-  origin that cites, a claim that's cited or retracted, a second `retract`), and then change nothing.
+- No two records have ids that look the same. Working out how an id looks is only tested.
+- Adding, citing and retracting are refused just when they should be (an id that's unknown, repeated
+  or looks like another, an origin that cites, a claim that's cited or retracted, a second
+  `retract`), and then change nothing.
 - Repeating a citation changes nothing, and it isn't stored again.
 - `get` gives back the record that was added, and says whether it's retracted. `ids` lists every
   record of a kind once, in the order that they were added.
@@ -115,6 +124,7 @@ These hold of the library's calls, for every graph:
 ## What's only tested
 - Against a slow model: that trails are shortest, which one wins a tie, and the order of origins and
   of lost origins.
+- On generated ids: which ones look the same, and that the refusal names both.
 - On generated files: that a file with no mistake loads, that its graph is just the one that its
   entries give as calls, descriptions included, and that a bad line is pointed out by its number.
   That includes an entry behind an unusual line break, and a citation on a record's line.

@@ -39,6 +39,7 @@ pub data Retraction { affected: List<Loss>, unharmed: List<Text> }
 pub type Problem =
   | unknown_id(Text)
   | duplicate_id(Text)
+  | look_alike(id: Text, earlier: Text)
   | origin_cites(Text)
   | claim_is_cited(Text)
   | not_a_source(Text)
@@ -49,6 +50,7 @@ Problem is Shown {
     match self {
       :unknown_id(id) => "no record has the id '{id}'"
       :duplicate_id(id) => "the id '{id}' is already in use"
+      :look_alike(id, earlier) => "the id '{id}' looks the same as the earlier id '{earlier}'"
       :origin_cites(id) => "'{id}' is a firsthand origin, so it can't cite anything"
       :claim_is_cited(id) => "'{id}' is a claim, so it can't be cited: a claim cites what backs it"
       :not_a_source(id) => "'{id}' is a claim, and only a report or an origin can be retracted"
@@ -58,13 +60,20 @@ Problem is Shown {
 }
 
 // A record's position in `descriptions` is its number in `network`. Records are never removed.
-pub type Graph { descriptions: Map<Text, Text>, network: Network }
+// `odd_ids` has each id that isn't its own look, by that look. Most ids are, and need no entry.
+pub type Graph { descriptions: Map<Text, Text>, odd_ids: Map<Text, Text>, network: Network }
   claim @descriptions.size == @network.kinds.size
+  claim looks.has_odd_ids(@odd_ids, @descriptions)
 
   // No two records have ids that look the same, so one source can't pass for two.
   claim looks.all_differ(@descriptions)
 
 pub spec fn Graph.has(self, id: Str) -> Bool { @descriptions.has(id) }
+
+// A record's id looks the same as this one, or is this one.
+pub spec fn Graph.has_look_of(self, id: Str) -> Bool {
+  any other: Text { @has(other) and looks.look(other) == looks.look(id) }
+}
 
 // The number of records that were added before this one.
 pub spec fn Graph.place(self, id: Str) -> Int { @descriptions.position(id) else @descriptions.size }
@@ -127,14 +136,15 @@ pub spec fn Graph.is_trail(self, trail: Trail, id: Str) -> Bool {
 pub fn Graph.new() -> Graph {
   claim every id: Text { not result.has(id) }
 
-  Graph { descriptions: Map(), network: Network.new() }
+  Graph { descriptions: Map(), odd_ids: Map(), network: Network.new() }
 }
 
-// Adds a record. Its id can be any text that no other record has, and is compared exactly.
+// Adds a record. Its id can be any text that doesn't look the same as another record's. It's stored
+// and looked up exactly as it's written.
 pub fn Graph.add(edit self, kind: Kind, id: Str, description: Str = "") fails Problem {
   claim terminates
   claim never panics
-  claim fails == (old self).has(id)
+  claim fails == (old self).has_look_of(id)
   claim if fails { identical(self, old self) } else { @is_kind(id, kind) and @is_standing(id) }
   claim if succeeds {
     @get(id) is some(record) and record.description == description
@@ -153,6 +163,9 @@ pub fn Graph.add(edit self, kind: Kind, id: Str, description: Str = "") fails Pr
   }
 
   if @descriptions.has(id) { fail :duplicate_id(id) }
+  look = looks.look(id)
+  if looks.find(@descriptions, @odd_ids, look) is some(earlier) { fail :look_alike(id, earlier) }
+  if look != id { @odd_ids[look] = id }
   @descriptions[id] = description
   _ = @network.add(kind)
 }

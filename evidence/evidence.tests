@@ -65,13 +65,13 @@ test "an id that looks the same as an earlier one is refused, and changes nothin
   var graph = Graph.new()
   graph.add(:origin, "caf\u{e9}")
   earlier = copy graph
-  expect graph.add(:report, "cafe\u{301}") fails _
+  expect graph.add(:report, "cafe\u{301}") fails :look_alike("cafe\u{301}", "caf\u{e9}")
   expect graph == earlier
 
   graph.add(:origin, "cafe")
   graph.add(:origin, "Caf\u{e9}")
   graph.add(:origin, "Smith memo")
-  expect graph.add(:origin, "Smith\u{a0}memo") fails _
+  expect graph.add(:origin, "Smith\u{a0}memo") fails :look_alike("Smith\u{a0}memo", "Smith memo")
   graph.add(:origin, "Smithmemo")
 }
 
