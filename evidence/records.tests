@@ -74,6 +74,25 @@ test "an arrow isn't taken for a missing id" {
     == "line 4: expected 'cite ID -> SOURCE...'"
 }
 
+test "a citation later on a record's line isn't lost" {
+  line = each("report r The Herald -> memo", "report r The Herald->memo today", "report r->memo")
+  text = "claim c\n{line}\ncite c -> r\norigin memo"
+  expect complaint(text) == "line 2: expected 'cite ID -> SOURCE...'"
+  expect load("{text}\nbogus x") fails BadLine { number: 5, .. }
+}
+
+test "a copy that points at its original isn't a second witness" {
+  expect complaint("origin memo\norigin copy A scan -> memo")
+    == "line 2: expected 'cite ID -> SOURCE...'"
+}
+
+test "an arrow is only text until it points at a source" {
+  text = "claim c Prices 5 -> 7\norigin memo Draft -> c\ncite c -> memo"
+  expect load(text).get("c")?.description == "Prices 5 -> 7"
+  expect load(text).origins("c") == ["memo"]
+  expect complaint("{text}\norigin 7") == "line 1: expected 'cite ID -> SOURCE...'"
+}
+
 test "any text either loads or is refused" (start: Text, rest: Text, wrong: Wrong) {
   _ = complaint("claim c\nreport r\norigin o\n{start}{wrong.line}{rest}")
 }
