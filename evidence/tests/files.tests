@@ -23,7 +23,7 @@ table Description | text: Str {
   words           | "Ann's  notes,\t3 March"
   same_as_id      | "c"
   comment         | "# not a comment"
-  entry           | "cite c -> retract"
+  entry           | "cite c -> #1"
 }
 
 // Lines that aren't entries at all.
@@ -197,13 +197,63 @@ test "a citation on a record's line is pointed out, however it's spaced" {
   gaps = spaces.flat_map(first => spaces.map(second => first + second))
   for arrow in gaps.flat_map(left => gaps.map(right => "{left}->{right}")) {
     text = "origin o\n{kind.name} {id}{arrow}o"
-    if arrow == "->" and not id.is_empty() {
-      // With no space at all, it's one word.
-      expect records.load(text).get("{id}->o")?.kind == kind
+    expect refusal(text) == BadLine { number: 2, mistake: :malformed("cite ID -> SOURCE...") }
+  }
+}
+
+// Tries each place in the line for an arrow, and reads the word that follows it.
+fn points_at(line: Str, sources: [Text]) -> Bool {
+  chars = line.char_list()
+  for start in 2..=chars.size {
+    if chars[start - 2] != '-' or chars[start - 1] != '>' { continue }
+    var word = ""
+    for c in chars[start..] {
+      if not c.is_space() { word.push_char(c) } else if word != "" { break }
+    }
+
+    if sources.has(word) { return true }
+  }
+
+  false
+}
+
+test "a record's line is pointed out just when one of its arrows points at a source" (seed: u64) {
+  var rng = random.new(seed)
+  valid = valid_lines(edit rng).map(line => words_of(line).join(" "))
+  words: List<Text> = Name.all.map(name => "{name.id}") + ["new", "-", ">", ",", "\u{200b}"]
+  for _ in 0..20 {
+    kind = pick(edit rng, Kind.all)
+    id: Text = pick(edit rng, ["new", "new", "new", "new->cc", "new->c", "new->x->a->b"])
+    var description = "Seen"
+    for _ in 0..rng.below(8) {
+      description.add(pick(edit rng, spaces))
+      description.add(if rng.below(2) == 0 { "->" } else { pick(edit rng, words) })
+    }
+
+    var sources = Name.all.filter(name => name.kind != :claim).map(name => "{name.id}")
+    if kind != :claim { sources.push(id) }
+    line = "{kind.name} {id} {description}"
+    at = rng.below(valid.size + 1)
+    text = (valid[..at] + [line] + valid[at..]).join("\n")
+    if points_at(line, sources) {
+      expect refusal(text)
+        == BadLine { number: at + 1, mistake: :malformed("cite ID -> SOURCE...") }
     } else {
-      expect refusal(text) == BadLine { number: 2, mistake: :malformed("cite ID -> SOURCE...") }
+      expect records.load(text).get(id)?.description == description
     }
   }
+}
+
+test "an arrow that points at a source ranks as a mistake in a citation" {
+  arrow = "report r Seen -> o"
+  link = each("cite x -> o", "retract x")
+  expect refusal("origin o\n{arrow}\n{link}")?.number == 2
+  expect refusal("origin o\n{link}\n{arrow}")?.number == 2
+  expect refusal("origin o\n{arrow}\n{each("claim", "claim o", "Claim c")}")?.number == 3
+}
+
+test "an arrow in a comment is only text" {
+  expect records.load("origin o\n# report r Seen -> o").ids(:report).is_empty()
 }
 
 test "an id that's used twice is pointed out at its second line" (
