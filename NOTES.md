@@ -8,9 +8,9 @@
   trails?** Here it isn't. It's listed apart, as unharmed, since its citations still need a look.
 - **Can a claim be cited?** Here it can't. Allowing it would silently accept a citation that's
   written backward, from the article to the claim that it backs, and leave the claim unsupported.
-- **Is an arrow later on a record's line a citation?** Here it isn't: `report r The Herald -> memo`
-  has a description, `report r->memo` has an id, and neither cites anything. Refusing them would
-  catch that slip, but would also refuse a headline such as "Prices 5 -> 7".
+- **Should an arrow be refused if it points at a source whose id has a Unicode space in it?** Here
+  it isn't, since any such space ends the word after an arrow. So with `origin Smith<U+00A0>memo`,
+  the line `report r Seen -> Smith<U+00A0>memo` loads, and cites nothing. That's a gap in rule 8.
 - **Should the command print direction marks?** Here they become U+FFFD, so that a record can't
   reorder a line. That mars some Arabic and Hebrew. And if an id has one, the `retract` line that
   the command suggests is refused once it's in the file.
@@ -30,6 +30,7 @@
 6. An entry that can't be right, such as a citation of an id that doesn't exist, is refused and
    pointed out. It's never skipped.
 7. No two records have ids that look the same.
+8. An arrow that points at a source in the file is never taken for part of an id or a description.
 
 ## Other rules
 - Origins whose ids look different are taken to be independent. One interview that's recorded under
@@ -50,7 +51,8 @@
   U+2028 and U+2029), so a line is refused if a keyword follows one of those in the middle of it.
   Before any other word, even a mistyped keyword, the break is part of the description or comment.
 - Of several mistakes in a file, one is pointed out: the first in a keyword or a record, or else the
-  first in a citation or a retraction.
+  first in a citation or a retraction. An arrow that points at a source ranks as a citation, unless
+  it's at an end of the id or the start of the description, which is a mistake in the record.
 - The command prints a record's tabs as spaces, and its other control characters as U+FFFD.
 - An error writes codes such as `<U+200B>` in a file's name and in a mistyped command or option too.
   But there a control character or a direction mark is written as its bytes, such as `\x1b`.

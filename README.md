@@ -50,6 +50,14 @@ are left out, every Unicode space is read as a plain one, spaces at the ends are
 are put in NFC. Case matters. Ids are still stored, looked up and printed exactly as written.
 **Other look-alikes, such as a Latin and a Cyrillic `a`, still count twice.**
 
+### Arrows on a record's line
+A citation needs a `cite` line. So `report r The Herald -> memo` is refused, as is any record's line
+where a `->`, in the id or the description, is followed, with or without spaces, by a word that's the
+id of a report or an origin anywhere in the file. Any Unicode space ends that word. **Other arrows
+are only text, and cite nothing.** That lets `Prices 5 -> 7` load, but also `-> memo.` with its full
+stop, an arrow to a mistyped id, and one to an id that has a no-break space in it. The library's `add`
+doesn't look at arrows.
+
 ## The library
 Add it to your project with `stet add path/to/evidence checks/evidence`, where the path is that of
 the evidence/ folder here.
@@ -127,7 +135,8 @@ These hold of the library's calls, for every graph:
 - On generated ids: which ones look the same, and that the refusal names both.
 - On generated files: that a file with no mistake loads, that its graph is just the one that its
   entries give as calls, descriptions included, and that a bad line is pointed out by its number.
-  That includes an entry behind an unusual line break, and a citation on a record's line.
+  That includes an entry behind an unusual line break, and each arrow on a record's line that
+  points at a source.
 - By examples: which `Problem` a refusal gives, all that the command prints, and its exit codes. For
   each source in the demo, what `retract` foretells is compared with what `trace` shows once the
   retraction is in the file.

@@ -454,6 +454,11 @@ pub spec fn are_distinct(ids: [Text]) -> Bool {
   }
 }
 
+// Unlike `get`, this doesn't copy the record's description.
+internal fn Graph.is_source(self, id: Str) -> Bool {
+  @descriptions.position(id) is some(node) and @network.kinds[node] != :claim
+}
+
 fn Graph.number(self, id: Str) -> Size fails Problem {
   @descriptions.position(id) else fail :unknown_id(id)
 }

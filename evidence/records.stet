@@ -57,20 +57,20 @@ fn load_lines(lines: [Str]) -> Graph fails BadLine {
     every line in lines { has_record(result, line) and has_links(result, line) }
   }
 
-  var graph = Graph.new()
+  var graph = Graph.new(), id_sizes = Set<Int>()
 
   // The records are all added first, so that a line can name one that's further down.
   for index, line in lines {
     invariant every done in lines[..index] { has_record(graph, done) }
 
-    at_line(index, () => read_record(edit graph, line))
+    at_line(index, () => read_record(edit graph, edit id_sizes, line))
   }
 
   for index, line in lines {
     invariant every each in lines { has_record(graph, each) }
     invariant every done in lines[..index] { has_links(graph, done) }
 
-    at_line(index, () => read_links(edit graph, line))
+    at_line(index, () => read_links(edit graph, id_sizes, line))
   }
 
   graph
@@ -89,14 +89,14 @@ fn at_line(index: Int, read_line: fn() fails Mistake | Problem) fails BadLine {
 }
 
 // Adds the line's record, if it has one, and checks its keyword.
-fn read_record(edit graph: Graph, line: Str) {
+fn read_record(edit graph: Graph, edit id_sizes: Set<Int>, line: Str) {
   claim if succeeds { has_record(graph, line) and keeps_records(graph, old graph) }
 
   refuse_hidden_entry(line)
   (keyword, rest) = cut_word(line)
   if keyword.is_empty() or keyword.starts_with("#") { return }
   if Kind.from_name(keyword) is some(kind) {
-    add_record(edit graph, kind, rest)
+    add_record(edit graph, edit id_sizes, kind, rest)
   } else if not is_keyword(keyword) {
     fail Mistake.unknown_keyword(keyword)
   }
@@ -118,8 +118,9 @@ fn is_keyword(word: Str) -> Bool {
   Kind.from_name(word) is not none or word == "cite" or word == "retract"
 }
 
-// Applies the line's citations or retractions, if it has any.
-fn read_links(edit graph: Graph, line: Str) {
+// Applies the line's citations or retractions, if it has any. A citation on a record's line would
+// be lost, so it's refused.
+fn read_links(edit graph: Graph, id_sizes: Set<Int>, line: Str) {
   claim if succeeds {
     has_links(graph, line) and keeps_records(graph, old graph) and keeps_links(graph, old graph)
   }
@@ -127,9 +128,12 @@ fn read_links(edit graph: Graph, line: Str) {
   (keyword, rest) = cut_word(line)
   if keyword == "cite" { add_citations(edit graph, rest) }
   if keyword == "retract" { add_retractions(edit graph, rest) }
+  if Kind.from_name(keyword) is not none and points_at_source(graph, id_sizes, rest) {
+    fail Mistake.malformed(cite_usage)
+  }
 }
 
-fn add_record(edit graph: Graph, kind: Kind, rest: Str) {
+fn add_record(edit graph: Graph, edit id_sizes: Set<Int>, kind: Kind, rest: Str) {
   (id, description) = cut_word(rest)
   if id.is_empty() { fail Mistake.malformed("{kind.name} ID DESCRIPTION") }
 
@@ -139,11 +143,32 @@ fn add_record(edit graph: Graph, kind: Kind, rest: Str) {
   }
 
   graph.add(kind, id, description)
+  id_sizes.add(id.size)
 }
 
 // There's an arrow at one end of the id, or next to a space in it, such as a no-break space.
 fn has_loose_arrow(id: Str) -> Bool {
   unicode.words(id).any(word => word.starts_with("->") or word.ends_with("->"))
+}
+
+// The word after some arrow in the text is a source's id. An id can have arrows of its own, so each
+// arrow in a word is tried with all the rest of that word.
+fn points_at_source(graph: Graph, id_sizes: Set<Int>, text: Str) -> Bool {
+  if not text.contains("->") { return false }
+  var follows_arrow = false
+  for word in unicode.words(text) {
+    if follows_arrow and graph.is_source(word) { return true }
+    var rest = word
+    while rest.cut_text("->").1 is some(target) {
+      // Looking up every target would take quadratic time on a long word that's full of arrows.
+      if id_sizes.has(target.size) and graph.is_source(target) { return true }
+      rest = target
+    }
+
+    follows_arrow = word.ends_with("->")
+  }
+
+  false
 }
 
 const cite_usage = "cite ID -> SOURCE..."

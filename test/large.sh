@@ -59,3 +59,18 @@ awk 'BEGIN {
 
 timeout 30 "$PROGRAM" claims repeats > out
 [ "$(grep -c ': 1 independent origin$' out)" -eq 200000 ]
+
+# A line with a million arrows in one word, and a million more that point at a claim. It takes well
+# under a second, but minutes if each arrow costs as much as the rest of its word or line.
+awk 'BEGIN {
+  printf "origin o\nclaim c "
+  for (i = 0; i < 1000000; i++) printf "c->"
+  for (i = 0; i < 1000000; i++) printf "c -> "
+  print "c"
+}' > arrows
+
+timeout 30 "$PROGRAM" trace arrows o > out
+expect_line 'o: 1 independent origin'
+echo 'report r Seen->o' >> arrows
+timeout 30 "$PROGRAM" claims arrows 2> out && exit 1
+expect_line "evidence: line 3: expected 'cite ID -> SOURCE...'"
