@@ -283,3 +283,13 @@ test "an id with an invisible character and no twin is used just as it's written
     expect run_command("claims retyped") == refuses(1, "line 3: no record has the id 'ab'")
   })
 }
+
+test "an id that can't be printed is refused, but such a description loads" with scenarios {
+  with_tool(() => {
+    write_file("id", "claim c\norigin o\u{200f}\ncite c -> o\u{200f}")
+    expect run_command("claims id")
+      == refuses(1, "line 2: the id 'o<U+200F>' has a character that can't be printed")
+    write_file("description", "claim c A\u{200f}B")
+    expect run_command("claims description") == prints("c (A\u{fffd}B): 0 independent origins")
+  })
+}
