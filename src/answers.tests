@@ -1,0 +1,30 @@
+import evidence/records
+
+// Either the id can't be printed as it's written, and its line is refused, or the line that's
+// suggested retracts it and the other source that's named, and nothing else.
+fn expect_suggestion_works(id: Str) {
+  text = "origin first\norigin {id}\norigin other\n"
+  if printable([id]) != "{id}\n" {
+    expect records.load(text) fails records.BadLine { number: 2, .. }
+    return
+  }
+
+  output = printable(retract(records.load(text), [id, "first"]))
+  graph = records.load("{text}{output.cut_text("add the line: ").1 else ""}")
+  expect graph.ids(:origin).filter(origin => graph.origins(origin).is_empty()) == ["first", id]
+}
+
+fn expect_works_with(c: Char) {
+  // These end a word or a line, so no id in a file has them.
+  if c is ' ' | '\t' | '\n' | '\u{c}' | '\r' { return }
+  for id in ["{c}o", "o{c}o", "o{c}"] { expect_suggestion_works(id) }
+}
+
+test "the line that retract suggests works for any id that loads" (c: Char) { expect_works_with(c) }
+
+test "it does so for each character in the blocks that have controls, spaces and marks" {
+  (start, end) = each((0, 0x700), (0x2000, 0x2100), (0xfe00, 0x10000), (0x10fe00, 0x110000))
+  for code in start..end {
+    expect_works_with(Char.of(u32(code)) else panic("it's no surrogate"))
+  }
+}
