@@ -11,9 +11,6 @@
 - **Should an arrow be refused if it points at a source whose id has a Unicode space in it?** Here
   it isn't, since any such space ends the word after an arrow. So with `origin Smith<U+00A0>memo`,
   the line `report r Seen -> Smith<U+00A0>memo` loads, and cites nothing. That's a gap in rule 8.
-- **Should the command print direction marks?** Here they become U+FFFD, so that a record can't
-  reorder a line. That mars some Arabic and Hebrew. And if an id has one, the `retract` line that
-  the command suggests is refused once it's in the file.
 - **Is one search for each claim fast enough?** It takes half a minute when 1,000 claims each lead
   to 100,000 tangled reports, and `retract` can take that long for each source. Sharing the work
   between claims would need a new search, and new proofs.
@@ -31,6 +28,8 @@
    pointed out. It's never skipped.
 7. No two records have ids that look the same.
 8. An arrow that points at a source in the file is never taken for part of an id or a description.
+9. The line that `retract` suggests, added to the file as printed, loads and retracts just those
+   sources.
 
 ## Other rules
 - Origins whose ids look different are taken to be independent. One interview that's recorded under
@@ -53,7 +52,9 @@
 - Of several mistakes in a file, one is pointed out: the first in a keyword or a record, or else the
   first in a citation or a retraction. An arrow that points at a source ranks as a citation, unless
   it's at an end of the id or the start of the description, which is a mistake in the record.
-- The command prints a record's tabs as spaces, and its other control characters as U+FFFD.
+- An id that both looks like an earlier one and can't be printed is refused as a look-alike.
+- The command prints a description's tabs as spaces. Its other control characters, line separators
+  and direction marks print as U+FFFD, so that a record can't reorder a line.
 - An error writes codes such as `<U+200B>` in a file's name and in a mistyped command or option too.
   But there a control character or a direction mark is written as its bytes, such as `\x1b`.
 - If one of several sources can't be retracted, the command prints only that error.

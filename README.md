@@ -43,6 +43,11 @@ the description after it is optional. Read `->` as "cites".
     cite    herald -> memo
     retract herald
 
+In a file, an id can't have a character that the command would have to replace in order to print it,
+such as a control character or a direction mark. So the line that `retract` suggests can be added as
+it's printed, on a line of its own. A description can have them, and the library's `add` takes such
+ids.
+
 ### Ids that look the same
 A record is refused if its id looks the same as an earlier record's, of any kind, in a file or in the
 library's `add`. Two ids look the same if they're equal once Unicode's default-ignorable characters
@@ -137,6 +142,8 @@ These hold of the library's calls, for every graph:
   entries give as calls, descriptions included, and that a bad line is pointed out by its number.
   That includes an entry behind an unusual line break, and each arrow on a record's line that
   points at a source.
+- On generated ids in a file: that one is refused just when it can't be printed, and that otherwise
+  the line that `retract` suggests loads, and retracts just those sources.
 - By examples: which `Problem` a refusal gives, all that the command prints, and its exit codes. For
   each source in the demo, what `retract` foretells is compared with what `trace` shows once the
   retraction is in the file.

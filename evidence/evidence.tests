@@ -75,6 +75,13 @@ test "an id that looks the same as an earlier one is refused, and changes nothin
   graph.add(:origin, "Smithmemo")
 }
 
+test "add takes the arrows and the unprintable ids that a file can't have" {
+  var graph = rumor()
+  id = each("o\u{200f}", "o\u{1b}", "r->tip")
+  graph.add(:report, id, "Seen -> tip")
+  expect graph.get(id)?.description == "Seen -> tip"
+}
+
 test "a citation that's repeated leaves nothing more to search" {
   var graph = rumor()
   graph.cite("d", "tip")

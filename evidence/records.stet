@@ -20,6 +20,7 @@ pub type Mistake =
   | malformed(usage: Text)
   | refused(Problem)
   | hidden_entry(keyword: Text)
+  | unprintable_id(Text)
 
 // Lines are numbered from 1.
 pub data BadLine { number: Int, mistake: Mistake }
@@ -33,6 +34,7 @@ BadLine is Shown {
       :refused(problem) => "{problem}"
       :hidden_entry(keyword) =>
         "'{keyword}' follows an unusual line break: replace that with a newline or a space"
+      :unprintable_id(id) => "the id '{id}' has a character that can't be printed"
     }
 
     "line {@number}: {reason}"
@@ -144,6 +146,10 @@ fn add_record(edit graph: Graph, edit id_sizes: Set<Int>, kind: Kind, rest: Str)
 
   graph.add(kind, id, description)
   id_sizes.add(id.size)
+
+  // Such an id would be printed as another, which names no record if it's copied back to the file.
+  // This comes after `add`, so that an id with a twin is refused by a message that names both.
+  if id.chars.any(c => c.is_unsafe_to_print()) { fail Mistake.unprintable_id(id) }
 }
 
 // There's an arrow at one end of the id, or next to a space in it, such as a no-break space.

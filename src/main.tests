@@ -169,9 +169,12 @@ test "a retraction in the file is applied" with scenarios {
 
 test "a record can't send escapes to the terminal" with scenarios {
   with_tool(() => {
-    write_file("odd", "claim a\u{1b}[2J one\ttwo\nclaim b")
+    write_file("odd", "claim a \u{1b}[2J one\ttwo\nclaim b")
     expect run_command("claims odd")
-      == prints("a\u{fffd}[2J (one two): 0 independent origins\nb: 0 independent origins")
+      == prints("a (\u{fffd}[2J one two): 0 independent origins\nb: 0 independent origins")
+    write_file("odd", "claim a\u{1b}[2J")
+    expect run_command("claims odd")
+      == refuses(1, "line 1: the id 'a<U+001B>[2J' has a character that can't be printed")
     write_file("odd", "retract \u{1b}[2J")
     expect not run_command("claims odd").stderr.contains("\u{1b}")
   })
@@ -261,7 +264,7 @@ test "a bad command line shows its invisible characters too" with scenarios {
 }
 
 test "one memo can't be two witnesses" with scenarios {
-  odd = each(Odd.zero_width_space, Odd.no_break_space)
+  odd = each(Odd.zero_width_space, Odd.no_break_space, Odd.right_to_left)
   with_tool(() => {
     write_file(
       "twins",
