@@ -4,14 +4,17 @@ import unicode
 
 const visible_ascii = ascii_set_where(c => c is '!'..='~')
 
+// The id has only ASCII's letters, digits and signs, as most do, so it hides nothing. This is much
+// quicker than asking about each character.
+pub fn is_plain(id: Str) -> Bool { id.skip(0, visible_ascii) == id.size }
+
 // Two ids look the same if they have the same look. It leaves out the characters that are never
 // drawn, has a plain space for each space but those at the ends, and spells accents in one way.
 pub fn look(id: Str) -> Text {
   claim terminates
   claim never panics
 
-  // None of that applies to ASCII's letters, digits and signs, which are all that most ids have.
-  if id.skip(0, visible_ascii) == id.size { return id }
+  if is_plain(id) { return id }
 
   var drawn = ""
   for c in id.chars {

@@ -14,6 +14,7 @@ part proofs/records
 
 import unicode
 import ./evidence { Graph, Kind, Problem }
+import ./looks
 
 pub type Mistake =
   | unknown_keyword(Text)
@@ -149,12 +150,15 @@ fn add_record(edit graph: Graph, edit id_sizes: Set<Int>, kind: Kind, rest: Str)
 
   // Such an id would be printed as another, which names no record if it's copied back to the file.
   // This comes after `add`, so that an id with a twin is refused by a message that names both.
-  if id.chars.any(c => c.is_unsafe_to_print()) { fail Mistake.unprintable_id(id) }
+  if not looks.is_plain(id) and id.chars.any(c => c.is_unsafe_to_print()) {
+    fail Mistake.unprintable_id(id)
+  }
 }
 
 // There's an arrow at one end of the id, or next to a space in it, such as a no-break space.
 fn has_loose_arrow(id: Str) -> Bool {
-  unicode.words(id).any(word => word.starts_with("->") or word.ends_with("->"))
+  id.contains("->")
+    and unicode.words(id).any(word => word.starts_with("->") or word.ends_with("->"))
 }
 
 // The word after some arrow in the text is a source's id. An id can have arrows of its own, so each
