@@ -1,19 +1,9 @@
 # Notes
 
 ## Open questions
-- **Is a citation about one statement, or about a whole report?** The spec doesn't say, so it's the
-  whole report: a claim gets every origin that its reports lead to. An article that has separate
-  sources for separate statements has to be recorded once for each statement.
-- **Is a claim "affected" if it cited the retracted source, but keeps all its origins by other
-  trails?** Here it isn't. It's listed apart, as unharmed, since its citations still need a look.
-- **Can a claim be cited?** Here it can't. Allowing it would silently accept a citation that's
-  written backward, from the article to the claim that it backs, and leave the claim unsupported.
 - **Should an arrow be refused if it points at a source whose id has a Unicode space in it?** Here
   it isn't, since any such space ends the word after an arrow. So with `origin Smith<U+00A0>memo`,
   the line `report r Seen -> Smith<U+00A0>memo` loads, and cites nothing. That's a gap in rule 8.
-- **Is one search for each claim fast enough?** It takes half a minute when 1,000 claims each lead
-  to 100,000 tangled reports, and `retract` can take that long for each source. Sharing the work
-  between claims would need a new search, and new proofs.
 
 ## Rules that must always hold
 1. One origin counts once, however many reports repeat it and however many routes lead to it.
@@ -32,6 +22,12 @@
    sources.
 
 ## Other rules
+- A citation covers a whole report, so a claim gets every origin that its reports lead to. An article
+  that has separate sources for separate statements has to be recorded once for each statement.
+- A claim that led to a retracted source, but loses no origin, isn't affected. It's listed apart, as
+  unharmed, since its citations still need a look.
+- A claim can't be cited. That's most likely a citation that's written backward.
+- One search for each claim is enough. Claims needn't share the work, even over one large tangle.
 - Origins whose ids look different are taken to be independent. One interview that's recorded under
   two such ids counts twice.
 - A Unicode space is any character with the property White_Space, which includes tabs and line

@@ -28,9 +28,11 @@ claim to it with nothing retracted on the way.
 
 `retract` takes several sources too, and applies them in turn. The exit code is 1 for a mistake in
 the records or an id that's refused, 2 for a bad command line or an unreadable file, and 3 if output
-was lost. Where an error quotes an id or a word, a character that can't be seen is written as its
-code, such as `<U+FEFF>`. That goes for control characters, Unicode's default-ignorable ones, and
-every space but the plain one.
+was lost. If its output is a pipe that's been closed, as by `head`, it ends by SIGPIPE instead.
+
+Where an error quotes an id or a word, a character that can't be seen is written as its code, such as
+`<U+FEFF>`. That goes for control characters, Unicode's default-ignorable ones, and every space but
+the plain one.
 
 The file is UTF-8, with one entry on each line, in any order. An id is any word, such as a URL, and
 the description after it is optional. Read `->` as "cites".
@@ -148,4 +150,4 @@ These hold of the library's calls, for every graph:
   each source in the demo, what `retract` foretells is compared with what `trace` shows once the
   retraction is in the file.
 - The built command is run on graphs of up to a million records. No test checks the times and the
-  memory that are given above.
+  memory that are given above, or the ending by SIGPIPE.
