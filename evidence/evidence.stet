@@ -12,10 +12,12 @@
 
 pub module
 
-part proofs/evidence
+part explain, proofs/evidence
 
 import ./looks
 import ./network { Network }
+import ./region { Region }
+import ./reliance { Reliance }
 import ./walk
 
 // A claim is a statement to check. An origin is firsthand, such as an interview or a document. A
@@ -44,6 +46,7 @@ pub type Problem =
   | claim_is_cited(Text)
   | not_a_source(Text)
   | already_retracted(Text)
+  | not_a_claim(Text)
 
 Problem is Shown {
   fn text(self) -> Text {
@@ -55,6 +58,7 @@ Problem is Shown {
       :claim_is_cited(id) => "'{id}' is a claim, so it can't be cited: a claim cites what backs it"
       :not_a_source(id) => "'{id}' is a claim, and only a report or an origin can be retracted"
       :already_retracted(id) => "'{id}' has already been retracted"
+      :not_a_claim(id) => "'{id}' isn't a claim"
     }
   }
 }

@@ -141,3 +141,39 @@ test "lost origins are listed in the order that the claim had them" {
   expect graph.retract("b").affected
     == [Loss { claim_id: "c", lost: ["z", "y"], standing_count: 0 }]
 }
+
+// The claim "c" has two of its three origins through "wire" alone.
+fn wire_story() -> Graph {
+  var graph = Graph.new()
+  graph.add(:claim, "c")
+  for id in ["a", "b", "wire"] { graph.add(:report, id) }
+  for id in ["x", "y", "z"] { graph.add(:origin, id) }
+  for (from, sources) in [("c", "a b a"), ("a", "wire z"), ("b", "wire"), ("wire", "y x")] {
+    for to in sources.words() { graph.cite(from, to) }
+  }
+
+  graph
+}
+
+test "an explanation foretells a retraction, and changes nothing" {
+  graph = wire_story()
+  expect graph.explain("c") == Explanation {
+    origins: ["z", "y", "x"],
+    citations: [:report("a", ["z", "y", "x"]), :report("b", ["y", "x"])],
+    weak_points: [
+      WeakPoint { report_id: "wire", lost: ["y", "x"], standing_count: 1 },
+      WeakPoint { report_id: "a", lost: ["z"], standing_count: 2 },
+    ],
+  }
+
+  expect graph == wire_story()
+  var later = copy graph
+  expect later.retract("wire").affected
+    == [Loss { claim_id: "c", lost: ["y", "x"], standing_count: 1 }]
+}
+
+test "only a claim can be explained" {
+  expect wire_story().explain("wire") fails :not_a_claim("wire")
+  expect wire_story().explain("x") fails :not_a_claim("x")
+  expect wire_story().explain("zz") fails :unknown_id("zz")
+}

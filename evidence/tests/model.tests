@@ -1,6 +1,6 @@
 // Compares the library with a slow model that's written from the spec, and shares no code with it.
 
-import evidence { Graph, Kind, Loss, Retraction, Trail }
+import evidence { Citation, Explanation, Graph, Kind, Loss, Retraction, Trail, WeakPoint }
 import random
 
 // There are few records, so that routes often meet and go in circles.
@@ -93,6 +93,51 @@ fn Model.retract(edit self, source: Name) -> Retraction {
   retraction
 }
 
+fn Model.cited(self, name: Name) -> List<Name> {
+  @citations.filter(pair => pair.0 == name).map(pair => pair.1)
+}
+
+// The records that one has a standing trail to, itself included, in the order of their best routes.
+fn Model.nearest(self, name: Name) -> List<Name> {
+  routes = @routes(Route { names: [name], end: name, citations: [] })
+  var names = List<Name>()
+  for route in routes.sorted_by(route => (route.names.size, route.citations)) {
+    names.push_unique(route.end)
+  }
+
+  names
+}
+
+fn Model.citation(self, source: Name, origins: [Text]) -> Citation {
+  if @retracted.has(source) { return :retracted(source.name) }
+  if source.kind == :origin { return :firsthand(source.name) }
+  given = @origins(source)
+  :report(source.name, origins.filter(origin => given.has(origin)))
+}
+
+// Tries retracting each report.
+fn Model.weak_points(self, name: Name, origins: [Text]) -> List<WeakPoint> {
+  var points = List<WeakPoint>()
+  for report in @nearest(name).filter(each => each.kind == :report) {
+    left = Model { ..self, retracted: @retracted + [report] }.origins(name)
+    lost = origins.filter(origin => not left.has(origin))
+    if not lost.is_empty() {
+      points.push(WeakPoint { report_id: report.name, lost, standing_count: left.size })
+    }
+  }
+
+  points.sorted_by(point => -point.lost.size)
+}
+
+fn Model.explain(self, name: Name) -> Explanation {
+  origins = @trails(name).map(trail => trail.origin)
+  Explanation {
+    origins,
+    citations: @cited(name).map(source => @citation(source, origins)),
+    weak_points: @weak_points(name, origins),
+  }
+}
+
 // A record is added when a step first names it, so the order of records differs from that of their
 // ids, and some are added after a citation or a retraction.
 fn add_records(edit graph: Graph, edit model: Model, step: Step) {
@@ -158,12 +203,25 @@ fn expect_same_support(graph: Graph, model: Model, name: Name) {
   }
 }
 
+fn expect_same_explanation(graph: Graph, model: Model, name: Name) {
+  if not model.records.has(name) {
+    expect graph.explain(name.name) fails :unknown_id(_)
+  } else if name.kind != :claim {
+    expect graph.explain(name.name) fails :not_a_claim(_)
+  } else {
+    expect graph.explain(name.name) == model.explain(name)
+  }
+}
+
 fn expect_same_answers(steps: [Step]) {
   var graph = Graph.new(), model = Model {}
   for step in steps {
     add_records(edit graph, edit model, step)
     take_step(edit graph, edit model, step)
-    for name in [Name.c1, Name.c2, Name.c3, Name.r1] { expect_same_support(graph, model, name) }
+    for name in [Name.c1, Name.c2, Name.c3, Name.r1] {
+      expect_same_support(graph, model, name)
+      expect_same_explanation(graph, model, name)
+    }
   }
 }
 
