@@ -14,6 +14,7 @@ pub module
 
 part explain, proofs/evidence
 
+import ./ends
 import ./looks
 import ./network { Network }
 import ./region { Region }

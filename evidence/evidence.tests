@@ -164,6 +164,7 @@ test "an explanation foretells a retraction, and changes nothing" {
       WeakPoint { report_id: "wire", lost: ["y", "x"], standing_count: 1 },
       WeakPoint { report_id: "a", lost: ["z"], standing_count: 2 },
     ],
+    dead_ends: [],
   }
 
   expect graph == wire_story()
@@ -176,4 +177,15 @@ test "only a claim can be explained" {
   expect wire_story().explain("wire") fails :not_a_claim("wire")
   expect wire_story().explain("x") fails :not_a_claim("x")
   expect wire_story().explain("zz") fails :unknown_id("zz")
+}
+
+test "a claim that has support can have a dead end too, until the circle cites something else" {
+  var graph = wire_story()
+  for id in ["p", "q"] { graph.add(:report, id) }
+  for (from, to) in [("wire", "q"), ("q", "p"), ("p", "q")] { graph.cite(from, to) }
+  expect graph.explain("c").dead_ends == [:circle(["p", "q"])]
+  graph.cite("p", "z")
+  expect graph.explain("c").dead_ends.is_empty()
+  graph.mark_retracted("z")
+  expect graph.explain("c").dead_ends == [:retracted("z", ["a", "p"])]
 }

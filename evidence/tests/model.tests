@@ -1,6 +1,6 @@
 // Compares the library with a slow model that's written from the spec, and shares no code with it.
 
-import evidence { Citation, Explanation, Graph, Kind, Loss, Retraction, Trail, WeakPoint }
+import evidence { Citation, DeadEnd, Explanation, Graph, Kind, Loss, Retraction, Trail, WeakPoint }
 import random
 
 // There are few records, so that routes often meet and go in circles.
@@ -129,12 +129,37 @@ fn Model.weak_points(self, name: Name, origins: [Text]) -> List<WeakPoint> {
   points.sorted_by(point => -point.lost.size)
 }
 
+// Looks at each record in the order added, and names a circle at its first member.
+fn Model.dead_ends(self, name: Name) -> List<DeadEnd> {
+  standing = @records.filter(each => @distance(name, each) is not none)
+  var dead_ends = List<DeadEnd>()
+  for source in @records {
+    citers = standing.filter(each => @citations.has((each, source)))
+    if citers.is_empty() { continue }
+    group = @records.filter(
+      each => @distance(source, each) is not none and @distance(each, source) is not none
+    )
+    if @retracted.has(source) {
+      dead_ends.push(:retracted(source.name, citers.map(each => "{each.name}")))
+    } else if source.kind == :origin {
+      continue
+    } else if @cited(source).is_empty() {
+      dead_ends.push(:cites_nothing(source.name))
+    } else if group[0] == source and group.all(member => @cited(member).all(to => group.has(to))) {
+      dead_ends.push(:circle(group.map(each => "{each.name}")))
+    }
+  }
+
+  dead_ends
+}
+
 fn Model.explain(self, name: Name) -> Explanation {
   origins = @trails(name).map(trail => trail.origin)
   Explanation {
     origins,
     citations: @cited(name).map(source => @citation(source, origins)),
     weak_points: @weak_points(name, origins),
+    dead_ends: @dead_ends(name),
   }
 }
 
@@ -209,7 +234,11 @@ fn expect_same_explanation(graph: Graph, model: Model, name: Name) {
   } else if name.kind != :claim {
     expect graph.explain(name.name) fails :not_a_claim(_)
   } else {
-    expect graph.explain(name.name) == model.explain(name)
+    explanation = graph.explain(name.name)
+    expect explanation == model.explain(name)
+    if explanation.origins.is_empty() {
+      expect explanation.citations.is_empty() or not explanation.dead_ends.is_empty()
+    }
   }
 }
 
