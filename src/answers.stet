@@ -1,18 +1,18 @@
 // Words the library's answers for a person to read.
 
-import evidence { Graph, Retraction }
+import evidence { Citation, DeadEnd, Graph, Retraction, WeakPoint }
 import printf
 import unicode
 
 // Every claim, with the number of origins that stand behind it.
 pub fn claims(graph: Graph) -> List<Text> {
-  graph.ids(:claim).map(id => "{label(graph, id)}: {origin_count(graph.origins(id).size)}")
+  graph.ids(:claim).map(id => headline(graph, id, graph.origins(id).size))
 }
 
 // One record's origins, with the trail to each.
 pub fn trace(graph: Graph, id: Str) -> List<Text> {
   trails = graph.trails(id)
-  var lines: List<Text> = ["{label(graph, id)}: {origin_count(trails.size)}"]
+  var lines: List<Text> = [headline(graph, id, trails.size)]
   for trail in trails {
     lines.push("  {label(graph, trail.origin)}")
     lines.push("    {trail.ids.join(" -> ")}")
@@ -51,6 +51,56 @@ fn describe(source: Str, retraction: Retraction) -> List<Text> {
   lines
 }
 
+// What each of these claims' support hangs on, or every claim's if none is named.
+pub fn explain(graph: Graph, named: [Text]) -> List<Text> {
+  ids = if named.is_empty() { graph.ids(:claim) } else { copy named }
+  var lines = List<Text>()
+  for id in ids {
+    explanation = graph.explain(id)
+    lines.push(headline(graph, id, explanation.origins.size))
+    if explanation.citations.is_empty() { lines.push("  Cites nothing.") }
+    add_section(edit lines, "Cites", explanation.citations.map(citation_line))
+    add_section(edit lines, "Weak points", explanation.weak_points.map(weak_point_line))
+    add_section(edit lines, "Dead ends", explanation.dead_ends.map(dead_end_line))
+  }
+
+  lines
+}
+
+fn add_section(edit lines: List<Text>, heading: Str, entries: [Text]) {
+  if entries.is_empty() { return }
+  lines.push("  {heading}:")
+  for entry in entries { lines.push("    {entry}") }
+}
+
+fn citation_line(citation: Citation) -> Text {
+  match citation {
+    :report(id, []) => "{id} gives nothing"
+    :report(id, origins) => "{id} gives {origins.join(", ")}"
+    :firsthand(id) => "{id} is firsthand"
+    :retracted(id) => "{id} is retracted"
+  }
+}
+
+fn weak_point_line(point: WeakPoint) -> Text {
+  left = if point.standing_count == 0 {
+    "is unsupported"
+  } else {
+    "has {origin_count(point.standing_count)} left"
+  }
+
+  "without {point.report_id}, it loses {point.lost.join(", ")}, and {left}"
+}
+
+fn dead_end_line(dead_end: DeadEnd) -> Text {
+  match dead_end {
+    :retracted(id, cited_by) => "{id} is retracted, and cited by {cited_by.join(", ")}"
+    :cites_nothing(id) => "{id} cites nothing"
+    :circle([id]) => "{id} cites only itself"
+    :circle(ids) => "{ids.join(", ")} cite only each other"
+  }
+}
+
 // Records are written by other people, so they mustn't be able to control the terminal.
 pub fn printable(lines: [Text]) -> Text {
   var output = ""
@@ -73,6 +123,10 @@ pub fn with_codes(message: Str) -> Text {
 
 fn is_hidden(c: Char) -> Bool {
   unicode.category(c) == :control or unicode.is_default_ignorable(c) or (c.is_space() and c != ' ')
+}
+
+fn headline(graph: Graph, id: Str, count: Int) -> Text {
+  "{label(graph, id)}: {origin_count(count)}"
 }
 
 fn label(graph: Graph, id: Str) -> Text {

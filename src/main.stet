@@ -14,6 +14,7 @@ type Command =
   | claims(file: cli.File)  // count the origins behind every claim
   | trace(file: cli.File, id: Text)  // show the trail to each origin of a claim or a report
   | retract(file: cli.File, source: Sources)  // show which claims a retraction affects
+  | explain(file: cli.File, claim: List<Text>)  // show what each claim's support hangs on
 
 type Sources = List<Text> where it.size > 0
 
@@ -26,6 +27,7 @@ fn answer(command: Command) -> List<Text> {
     :claims(file) => answers.claims(load(file))
     :trace(file, id) => answers.trace(load(file), id)
     :retract(file, sources) => answers.retract(load(file), sources)
+    :explain(file, ids) => answers.explain(load(file), ids)
   }
 }
 

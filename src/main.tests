@@ -241,7 +241,7 @@ test "an error shows just the characters that can't be seen by their codes" with
         expect run_command("claims odd") == refuses(1, "line 3: {unknown}")
       }
 
-      for command in ["trace", "retract"] {
+      for command in ["trace", "retract", "explain"] {
         expect run_command(shlex.join([command, "bridge", word])) == refuses(1, unknown)
       }
 
@@ -295,4 +295,192 @@ test "an id that can't be printed is refused, but such a description loads" with
     write_file("description", "claim c A\u{200f}B")
     expect run_command("claims description") == prints("c (A\u{fffd}B): 0 independent origins")
   })
+}
+
+test "explain shows the one report that five articles hang on" with scenarios {
+  expected = """
+    cracks (The bridge has cracks): 1 independent origin
+      Cites:
+        herald gives tip
+        courier gives tip
+        radio gives tip
+        blog gives tip
+        wiki gives tip
+      Weak points:
+        without blog, it loses tip, and is unsupported
+    bribe (The inspector took a bribe): 0 independent origins
+      Cites:
+        digest gives nothing
+      Dead ends:
+        digest cites only itself
+    """
+
+  with_tool(() => {
+    expect run_command("explain bridge cracks bribe") == prints(expected)
+  })
+}
+
+test "explain lists weak points nearest first, and leaves the file alone" with scenarios {
+  expected = """
+    closure (The bridge will close in May): 3 independent origins
+      Cites:
+        gazette gives memo, mayor
+        radio gives tip
+        memo is firsthand
+      Weak points:
+        without gazette, it loses mayor, and has 2 independent origins left
+        without radio, it loses tip, and has 2 independent origins left
+        without courier, it loses tip, and has 2 independent origins left
+        without herald, it loses tip, and has 2 independent origins left
+        without wiki, it loses tip, and has 2 independent origins left
+        without blog, it loses tip, and has 2 independent origins left
+    """
+
+  with_tool(() => {
+    expect run_command("explain bridge closure") == prints(expected)
+    expect read_file("bridge") == bridge
+  })
+}
+
+fn expect_explained(records: Str, expected: Str) {
+  with_tool(() => {
+    write_file("records", records)
+    expect run_command("explain records") == prints(expected)
+  })
+}
+
+const shared_wire = """
+  claim c
+  report a
+  report b
+  report wire
+  origin x
+  origin y
+  origin z
+  cite c -> a b a
+  cite a -> wire z
+  cite b -> wire
+  cite wire -> y x
+  """
+
+test "the weak point that costs the most origins comes first" with scenarios {
+  expected = """
+    c: 3 independent origins
+      Cites:
+        a gives z, y, x
+        b gives y, x
+      Weak points:
+        without wire, it loses y, x, and has 1 independent origin left
+        without a, it loses z, and has 2 independent origins left
+    """
+
+  expect_explained(shared_wire, expected)
+}
+
+test "a retracted source is a dead end, even if the claim has other support" with scenarios {
+  expected = """
+    c: 2 independent origins
+      Cites:
+        a is retracted
+        b gives y, x
+      Weak points:
+        without b, it loses y, x, and is unsupported
+        without wire, it loses y, x, and is unsupported
+      Dead ends:
+        a is retracted, and cited by c
+    """
+
+  expect_explained("{shared_wire}\nretract a", expected)
+}
+
+test "dead ends are in the order added, and none is behind a retraction" with scenarios {
+  expected = """
+    c: 0 independent origins
+      Cites:
+        lead gives nothing
+        old is retracted
+        post is retracted
+      Dead ends:
+        p, q cite only each other
+        bare cites nothing
+        old is retracted, and cited by c
+        post is retracted, and cited by c, lead
+    """
+
+  records = """
+    claim c
+    report p
+    report q
+    report lead
+    report bare
+    report old
+    report behind
+    origin post
+    cite c -> lead old post
+    cite lead -> q bare post
+    cite q -> p
+    cite p -> q
+    cite old -> behind post
+    retract old post
+    """
+
+  expect_explained(records, expected)
+}
+
+test "a circle that cites something retracted isn't closed" with scenarios {
+  expected = """
+    c: 0 independent origins
+      Cites:
+        p gives nothing
+      Dead ends:
+        o is retracted, and cited by q
+    d: 0 independent origins
+      Cites nothing.
+    """
+
+  records = """
+    claim c
+    claim d
+    report p
+    report q
+    origin o
+    cite c -> p
+    cite p -> q
+    cite q -> p o
+    retract o
+    """
+
+  expect_explained(records, expected)
+}
+
+test "explain takes claims in the order given, as often as they're named" with scenarios {
+  expected = ["b", "a", "b"].map(id => "{id}: 0 independent origins\n  Cites nothing.")
+  with_tool(() => {
+    write_file("two", "claim a\nclaim b")
+    expect run_command("explain two b a b") == prints(expected.join("\n"))
+    write_file("none", "origin o")
+    expect run_command("explain none") == CommandResult {}
+  })
+}
+
+test "explain prints only the error for the first id that it refuses" with scenarios {
+  with_tool(() => {
+    write_file("story", "{shared_wire}\nretract z")
+    for id in ["wire", "x", "z"] {
+      expect run_command("explain story c {id} zz") == refuses(1, "'{id}' isn't a claim")
+    }
+
+    write_file("story", shared_wire)
+    expect run_command("explain story c wire") == refuses(1, "'wire' isn't a claim")
+    expect run_command("explain story c zz") == refuses(1, "no record has the id 'zz'")
+    expect run_command("explain missing") == refuses(2, "\"missing\": no such file or folder")
+    expect run_command("explain").exit_code == 2
+  })
+}
+
+test "an explanation can't send escapes to the terminal" with scenarios {
+  expect_explained(
+    "claim a \u{1b}[2J\tb",
+    "a (\u{fffd}[2J b): 0 independent origins\n  Cites nothing.",
+  )
 }
