@@ -1,8 +1,8 @@
 // Finds the nodes that every trail between two nodes goes through, in the time of one search.
 //
-// They're all on any one such trail. So this walks along one, and from each of its nodes floods all
+// They're all on any one such trail. So this walks along one, and from each of its nodes visits all
 // that can be reached without touching the trail again. A node is a bottleneck unless something
-// that was flooded before it rejoins the trail beyond it.
+// that was visited before it rejoins the trail beyond it.
 
 import ./walk
 
@@ -14,28 +14,27 @@ pub data Sweep { reached: List<Size>, bottlenecks: List<Size> }
 // since a copy would cost as much for a short search as for a long one.
 pub fn sweep(links: [List<Size>], edit is_blocked: [Bool], trail: [Size]) -> Sweep {
   places = Set.of(trail)
-  for node in trail { is_blocked[node] = true }
-  var reached = List<Size>(), bottlenecks = List<Size>(), furthest = 0
+  var reached = List<Size>(), bottlenecks = List<Size>(), next: Size = 0, furthest = 0
   for place, node in trail {
     if furthest <= place { bottlenecks.push(node) }
-    is_blocked[node] = false
-    flooded = walk.flood(links, edit is_blocked, node)
-    furthest = max(furthest, furthest_link(links, flooded, places))
-    reached.extend(flooded)
+    is_blocked[node] = true
+    reached.push(node)
+    while next < reached.size {
+      from = reached[next]
+      for to in links[from] {
+        if is_blocked[to] { continue }
+        if places.position(to) is some(ahead) {
+          furthest = max(furthest, ahead)
+        } else {
+          is_blocked[to] = true
+          reached.push(to)
+        }
+      }
+
+      next += 1
+    }
   }
 
   for node in reached { is_blocked[node] = false }
   Sweep { reached, bottlenecks }
-}
-
-// The last position in `places` that one of the nodes points to, or else 0.
-fn furthest_link(links: [List<Size>], nodes: [Size], places: Set<Size>) -> Int {
-  var furthest = 0
-  for from in nodes {
-    for to in links[from] {
-      if places.position(to) is some(place) { furthest = max(furthest, place) }
-    }
-  }
-
-  furthest
 }

@@ -17,7 +17,7 @@ fn thinned(back_links: [List<Size>], nodes: [Size]) -> List<Size> {
   var kept = List<Size>(), leads_to_kept = List.filled(back_links.size, false)
   for node in nodes {
     if leads_to_kept[node] { continue }
-    _ = walk.flood(back_links, edit leads_to_kept, node)
+    for found in walk.search(back_links, leads_to_kept, node).nodes { leads_to_kept[found] = true }
     kept.push(node)
   }
 

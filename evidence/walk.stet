@@ -144,24 +144,3 @@ pub fn Reach.trail_to(
 
   backward.reversed()
 }
-
-// Blocks every node that `start` leads to, and returns them. A later flood stops at those, so a
-// series of floods visits each node only once.
-pub fn flood(links: [List<Size>], edit is_blocked: [Bool], start: Size) -> List<Size> {
-  if is_blocked[start] { return [] }
-  var nodes: List<Size> = [start], next: Size = 0
-  is_blocked[start] = true
-  while next < nodes.size {
-    from = nodes[next]
-    for to in links[from] {
-      if not is_blocked[to] {
-        is_blocked[to] = true
-        nodes.push(to)
-      }
-    }
-
-    next += 1
-  }
-
-  nodes
-}

@@ -18,12 +18,3 @@ test "a trail takes the shortest way that's open" {
   expect trail(links, [false, false, false, true, false], 0, 4) == some([0, 1, 2, 4])
   expect trail(links, [false; 5], 0, 0) == some([0])
 }
-
-test "a flood stops where an earlier one has been" {
-  links: List<List<Size>> = [[1], [2], [1], [0]]
-  var is_blocked = [false; 4]
-  expect flood(links, edit is_blocked, 1) == [1, 2]
-  expect is_blocked == [false, true, true, false]
-  expect flood(links, edit is_blocked, 2).is_empty()
-  expect flood(links, edit is_blocked, 3) == [3, 0]
-}
