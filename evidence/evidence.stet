@@ -12,12 +12,12 @@
 
 pub module
 
-part explain, proofs/evidence
+part explain, proofs/evidence, proofs/explain
 
 import ./ends
 import ./looks
 import ./network { Network }
-import ./region { Region }
+import ./region { Region, same_cuts, same_trails }
 import ./reliance { Reliance }
 import ./walk
 
@@ -72,6 +72,7 @@ pub type Graph { descriptions: Map<Text, Text>, odd_ids: Map<Text, Text>, networ
 
   // No two records have ids that look the same, so one source can't pass for two.
   claim looks.all_differ(@descriptions)
+  claim @network.respects_kinds()
 
 pub spec fn Graph.has(self, id: Str) -> Bool { @descriptions.has(id) }
 
@@ -303,6 +304,11 @@ pub fn Graph.retract(edit self, source: Str) -> Retraction fails Problem {
     support_is_withdrawn(self, old self, source)
   }
 
+  // Each record loses just what an explanation would have said.
+  claim if succeeds { @loses_as_foretold(source, old self) } by {
+    losses_were_foretold(self, old self, source)
+  }
+
   // A claim is listed as affected, with an origin, exactly when it has lost that origin.
   claim if succeeds {
     every id: Text {
@@ -412,6 +418,11 @@ pub fn Graph.mark_retracted(edit self, source: Str) fails Problem {
     support_is_withdrawn(self, old self, source)
   }
 
+  // Each record loses just what an explanation would have said.
+  claim if succeeds { @loses_as_foretold(source, old self) } by {
+    losses_were_foretold(self, old self, source)
+  }
+
   @network.mark_retracted(@source_number(source))
 }
 
@@ -443,6 +454,16 @@ pub spec fn Graph.only_withdraws(self, source: Str, earlier: Graph) -> Bool {
   every id: Text {
     every origin: Text {
       if @supports(origin, id) { earlier.supports(origin, id) and origin != source }
+    }
+  }
+}
+
+pub spec fn Graph.loses_as_foretold(self, source: Str, earlier: Graph) -> Bool {
+  opaque
+  every id: Text {
+    every origin: Text {
+      earlier.would_lose(id, origin, source)
+        == (earlier.supports(origin, id) and not @supports(origin, id))
     }
   }
 }

@@ -28,40 +28,174 @@ pub data Explanation {
   dead_ends: List<DeadEnd>,
 }
 
+pub spec fn Citation.source(self) -> Text {
+  match self {
+    :report(id, _) | :firsthand(id) | :retracted(id) => id
+  }
+}
+
+pub spec fn Citation.gives(self, origin: Str) -> Bool {
+  match self {
+    :report(_, origins) => origins.has(origin)
+    :firsthand(id) => id == origin
+    :retracted(_) => false
+  }
+}
+
+// All that the citation says of its source is true.
+pub spec fn Graph.bears_out(self, citation: Citation) -> Bool {
+  match citation {
+    :report(id, origins) => @is_kind(id, :report) and @is_standing(id) and @are_origins(origins, id)
+    :firsthand(id) => @is_kind(id, :origin) and @is_standing(id)
+    :retracted(id) => @has(id) and not @is_standing(id)
+  }
+}
+
+// These are just the origins that stand behind the record, each once.
+pub spec fn Graph.are_origins(self, origins: [Text], id: Str) -> Bool {
+  are_distinct(origins) and every origin: Text { origins.has(origin) == @supports(origin, id) }
+}
+
+// The origin stands behind the record, and wouldn't if this source were retracted.
+pub spec fn Graph.would_lose(self, id: Str, origin: Str, source: Str) -> Bool {
+  @descriptions.position(id) is some(from)
+    and @descriptions.position(origin) is some(to)
+    and @descriptions.position(source) is some(node)
+    and @network.is_kind(to, :origin)
+    and walk.cuts_off(@network.cites, @network.is_retracted, node, from, to)
+}
+
+// It's a report whose retraction would cost the record just these origins, and there are some.
+pub spec fn Graph.is_weak_point(self, point: WeakPoint, id: Str) -> Bool {
+  @is_kind(point.report_id, :report)
+    and not point.lost.is_empty()
+    and are_distinct(point.lost)
+    and every origin: Text {
+      point.lost.has(origin) == @would_lose(id, origin, point.report_id)
+    }
+}
+
+pub spec fn Graph.has_every_weak_point(self, points: [WeakPoint], id: Str) -> Bool {
+  every report: Text {
+    every origin: Text {
+      if @is_kind(report, :report) and @would_lose(id, origin, report) {
+        points.any(point => point.report_id == report)
+      }
+    }
+  }
+}
+
 // Says what a claim's support hangs on. It takes one search for each of the claim's origins.
 pub fn Graph.explain(self, id: Str) -> Explanation fails Problem {
+  claim succeeds == @is_kind(id, :claim)
+  claim if succeeds { @are_origins(result.origins, id) }
+
+  // Just the sources that the claim cites are listed, and truly.
+  claim if succeeds {
+    every source: Text {
+      result.citations.any(citation => citation.source() == source) == @has_citation(id, source)
+    }
+  }
+
+  claim if succeeds {
+    every citation in result.citations { @bears_out(citation) }
+  }
+
+  // The origins under the citations are together just those that count.
+  claim if succeeds {
+    every origin: Text {
+      result.citations.any(citation => citation.gives(origin)) == @supports(origin, id)
+    }
+  }
+
+  // A report is a weak point exactly when retracting it alone would cost the claim an origin.
+  claim if succeeds {
+    every point in result.weak_points {
+      @is_weak_point(point, id) and point.standing_count == result.origins.size - point.lost.size
+    }
+  }
+
+  claim if succeeds { @has_every_weak_point(result.weak_points, id) }
+
   node = @number(id)
   if @network.kinds[node] != :claim { fail :not_a_claim(id) }
   region = Region.behind(@network.cites, @network.is_retracted, node)
   reliance = Reliance.of(region, region.nodes.keys().map(each => @network.kinds[each] == :origin))
+  prove @has_region(region) and @is_reliance(region, reliance)
+  prove @name(region, 0) == id
+  origins = @ids_in(region, reliance.origins)
+  citations = @citations(region, reliance)
+  proof origins_are_named(self, region, 0, reliance.origins, origins)
+  proof citations_are_named(self, region, citations)
+  proof citations_give_all(self, id, citations)
   Explanation {
-    origins: @ids_in(region, reliance.origins),
-    citations: region.links[0].map(cited => @citation(region, cited, reliance.given[cited])),
+    origins,
+    citations,
     weak_points: @weak_points(region, reliance),
     dead_ends: @dead_ends(region),
   }
 }
 
+fn Graph.citations(self, region: Region, reliance: Reliance) -> List<Citation> {
+  proved require @has_region(region) and @is_reliance(region, reliance)
+  claim result.size == region.links[0].size
+  claim every i in 0..result.size {
+    @bears_out(result[i]) and result[i].source() == @name(region, region.links[0][i])
+  }
+
+  prove every cited in region.links[0] {
+    @are_origins_in(region, cited, reliance.given[cited])
+  } by {
+    given_are_origins(self, region, reliance, cited)
+  }
+
+  region.links[0].map(cited => @citation(region, cited, reliance.given[cited]))
+}
+
 fn Graph.citation(self, region: Region, node: Size, origins: [Size]) -> Citation {
+  proved require @has_region(region) and @are_origins_in(region, node, origins)
+  proved require region.links[0].has(node)
+  claim @bears_out(result) and result.source() == @name(region, node)
+
   id = @id_in(region, node)
   if region.is_blocked[node] { return :retracted(id) }
   if @kind_in(region, node) == :origin { return :firsthand(id) }
-  :report(id, @ids_in(region, origins))
+  ids = @ids_in(region, origins)
+  proof origins_are_named(self, region, node, origins, ids)
+  :report(id, ids)
 }
 
 fn Graph.weak_points(self, region: Region, reliance: Reliance) -> List<WeakPoint> {
+  proved require @has_region(region) and @is_reliance(region, reliance)
+  claim every point in result {
+    @is_weak_point(point, @name(region, 0))
+      and point.standing_count == reliance.origins.size - point.lost.size
+  }
+
+  claim @has_every_weak_point(result, @name(region, 0))
+
   var points = List<WeakPoint>()
   for node, lost in reliance.lost {
+    invariant every point in points {
+      @is_weak_point(point, @name(region, 0))
+        and point.standing_count == reliance.origins.size - point.lost.size
+    }
+
+    invariant @has_first_points(region, reliance, points, node)
+
     if lost.is_empty() or @kind_in(region, node) != :report { continue }
+    ids = @ids_in(region, lost)
+    proof lost_are_named(self, region, reliance, node, ids)
     points.push(WeakPoint {
       report_id: @id_in(region, node),
-      lost: @ids_in(region, lost),
+      lost: ids,
       standing_count: reliance.origins.size - lost.size,
     })
   }
 
   // The sort is stable, and a region is numbered nearest first.
   points.sort_by(point => point.standing_count)
+  proof no_point_is_missed(self, region, reliance, points)
   points
 }
 
@@ -102,5 +236,7 @@ fn Graph.kind_in(self, region: Region, node: Size) -> Kind {
 fn Graph.id_in(self, region: Region, node: Size) -> Text { @id(region.nodes.key_at(node)) }
 
 fn Graph.ids_in(self, region: Region, nodes: [Size]) -> List<Text> {
+  claim @are_names(region, nodes, result)
+
   nodes.map(node => @id_in(region, node))
 }

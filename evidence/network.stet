@@ -39,6 +39,16 @@ pub spec fn Network.has_citation(self, from: Size, to: Size) -> Bool {
   walk.is_link(@cites, from, to)
 }
 
+// No claim is retracted or cited, and no origin cites anything.
+pub spec fn Network.respects_kinds(self) -> Bool {
+  (every node in 0..@kinds.size { not (@kinds[node] == :claim and @is_retracted[node]) })
+    and every from: Size {
+      every to: Size {
+        if @has_citation(from, to) { not @is_kind(from, :origin) and not @is_kind(to, :claim) }
+      }
+    }
+}
+
 // This is what it means for an origin to stand behind a record: a trail of citations leads to it,
 // and nothing on that trail has been retracted.
 pub spec fn Network.supports(self, origin: Size, node: Size) -> Bool {

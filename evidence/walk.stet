@@ -37,6 +37,26 @@ pub spec fn leads(links: [List<Size>], is_blocked: [Bool], from: Size, to: Size)
   any route: Route { is_trail(links, is_blocked, route.nodes, from, to) }
 }
 
+// There's a trail from one node to the other, but there'd be none if `node` were blocked too.
+pub spec fn cuts_off(
+  links: [List<Size>],
+  is_blocked: [Bool],
+  node: Size,
+  from: Size,
+  to: Size,
+) -> Bool {
+  node < is_blocked.size
+    and leads(links, is_blocked, from, to)
+    and not leads(links, is_blocked.with_item_at(node, true), from, to)
+}
+
+// Every link points to a node, and both lists have an item for each node.
+pub spec fn is_graph(links: [List<Size>], is_blocked: [Bool]) -> Bool {
+  links.size == is_blocked.size and every from in 0..links.size {
+    every to in links[from] { to < links.size }
+  }
+}
+
 // Each has the other's links, turned around.
 pub spec fn are_mirrored(links: [List<Size>], back_links: [List<Size>]) -> Bool {
   every a: Size {
@@ -129,6 +149,7 @@ pub fn Reach.trail_to(
   require position < @nodes.size
   proved require @is_tree(links, is_blocked, @nodes[0])
   claim is_trail(links, is_blocked, result, @nodes[0], @nodes[position])
+  claim if has_no_repeats(@nodes) { has_no_repeats(result) }
 
   var backward: List<Size> = [@nodes[position]], at = position
   while at > 0 {
@@ -136,6 +157,10 @@ pub fn Reach.trail_to(
     invariant backward[0] == @nodes[position] and backward[backward.size - 1] == @nodes[at]
     invariant every i in 0..backward.size { is_open(is_blocked, backward[i]) }
     invariant every i in 1..backward.size { is_link(links, backward[i], backward[i - 1]) }
+    invariant if has_no_repeats(@nodes) {
+      has_no_repeats(backward) and every i in 0..at { not backward.has(@nodes[i]) }
+    }
+
     decreases at
 
     at = @parents[at]

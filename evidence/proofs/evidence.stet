@@ -108,3 +108,11 @@ proof fn support_is_withdrawn(graph: Graph, earlier: Graph, source: Str) {
     )
   }
 }
+
+proof fn losses_were_foretold(graph: Graph, earlier: Graph, source: Str) {
+  require identical(graph.descriptions, earlier.descriptions), graph.has(source)
+  require graph.network.kinds == earlier.network.kinds, graph.network.cites == earlier.network.cites
+  require graph.network.is_retracted
+    == earlier.network.is_retracted.with_item_at(graph.place(source), true)
+  claim graph.loses_as_foretold(source, earlier)
+}

@@ -3,7 +3,12 @@
 part of walk
 
 // The first `count` nodes have no link to an open node that isn't in the list.
-spec fn is_expanded(links: [List<Size>], is_blocked: [Bool], nodes: [Size], count: Int) -> Bool {
+pub spec fn is_expanded(
+  links: [List<Size>],
+  is_blocked: [Bool],
+  nodes: [Size],
+  count: Int,
+) -> Bool {
   every i in 0..min(count, nodes.size) {
     every to: Size {
       if is_link(links, nodes[i], to) and is_open(is_blocked, to) { nodes.has(to) }
@@ -22,7 +27,13 @@ pub proof fn trail_leads(
   claim leads(links, is_blocked, from, to)
 }
 
-proof fn one_more_link(links: [List<Size>], is_blocked: [Bool], from: Size, via: Size, to: Size) {
+pub proof fn one_more_link(
+  links: [List<Size>],
+  is_blocked: [Bool],
+  from: Size,
+  via: Size,
+  to: Size,
+) {
   require leads(links, is_blocked, from, via), is_link(links, via, to), is_open(is_blocked, to)
   claim leads(links, is_blocked, from, to)
 
@@ -53,7 +64,7 @@ proof fn tree_is_reached(
 }
 
 // No trail can leave a list whose nodes have all been expanded.
-proof fn expanded_has_all(
+pub proof fn expanded_has_all(
   links: [List<Size>],
   is_blocked: [Bool],
   nodes: [Size],
@@ -171,5 +182,53 @@ pub proof fn blocking_adds_nothing(
     }
   } by {
     trail_leads(links, is_blocked, route, from, to)
+  }
+}
+
+pub proof fn ends_are_open(links: [List<Size>], is_blocked: [Bool], from: Size, to: Size) {
+  require leads(links, is_blocked, from, to)
+  claim is_open(is_blocked, from) and is_open(is_blocked, to)
+}
+
+pub proof fn one_link_before(
+  links: [List<Size>],
+  is_blocked: [Bool],
+  from: Size,
+  via: Size,
+  to: Size,
+) {
+  require is_open(is_blocked, from), is_link(links, from, via), leads(links, is_blocked, via, to)
+  claim leads(links, is_blocked, from, to)
+
+  ends_are_open(links, is_blocked, via, to)
+  trail_leads(links, is_blocked, Route { nodes: [from, via] }, from, via)
+  trails_join(links, is_blocked, from, via, to)
+}
+
+// A trail either stays where it is, or takes one of its start's links and goes on from there.
+pub proof fn first_link(links: [List<Size>], is_blocked: [Bool], from: Size, to: Size) {
+  claim leads(links, is_blocked, from, to)
+    == (is_open(is_blocked, from)
+      and (from == to or any via: Size {
+        is_link(links, from, via) and leads(links, is_blocked, via, to)
+      }))
+
+  prove every route: Route {
+    if is_trail(links, is_blocked, route.nodes, from, to) and route.nodes.size > 1 {
+      is_link(links, from, route.nodes[1]) and leads(links, is_blocked, route.nodes[1], to)
+    }
+  } by {
+    trail_leads(links, is_blocked, Route { nodes: route.nodes[1..] }, route.nodes[1], to)
+  }
+
+  if is_open(is_blocked, from) {
+    trail_leads(links, is_blocked, Route { nodes: [from] }, from, from)
+    prove every via: Size {
+      if is_link(links, from, via) and leads(links, is_blocked, via, to) {
+        leads(links, is_blocked, from, to)
+      }
+    } by {
+      one_link_before(links, is_blocked, from, via, to)
+    }
   }
 }
