@@ -95,15 +95,6 @@ pub fn sweep(links: [List<Size>], edit is_blocked: [Bool], trail: [Size]) -> Swe
 
   proof reached_is_all(links, old is_blocked, is_blocked, reached, places, trail, furthest)
   proof only_trail_cuts_off(links, old is_blocked, trail)
-  for done, node in reached {
-    invariant is_blocked.size == (old is_blocked).size
-    invariant every each in 0..is_blocked.size {
-      is_blocked[each]
-        == ((old is_blocked)[each] or (reached.has(each) and not reached[..done].has(each)))
-    }
-
-    is_blocked[node] = false
-  }
-
+  walk.set_each(edit is_blocked, reached, false)
   Sweep { reached, bottlenecks }
 }

@@ -85,8 +85,41 @@ pub spec fn Graph.has_every_weak_point(self, points: [WeakPoint], id: Str) -> Bo
   }
 }
 
+// All that the dead end says is true, and the record's standing trails do get there.
+pub spec fn Graph.is_dead_end(self, dead_end: DeadEnd, id: Str) -> Bool {
+  match dead_end {
+    :retracted(source, cited_by) => not @is_standing(source) and @are_citers(cited_by, source, id)
+    :cites_nothing(report) => @is_kind(report, :report)
+      and @leads_to(id, report)
+      and every source: Text { not @has_citation(report, source) }
+    :circle(members) => @is_closed_circle(members, id)
+  }
+}
+
+// These are just the records that cite the source, among those that `id` leads to, and there are
+// some.
+pub spec fn Graph.are_citers(self, citers: [Text], source: Str, id: Str) -> Bool {
+  not citers.is_empty() and every citer: Text {
+    citers.has(citer) == (@leads_to(id, citer) and @has_citation(citer, source))
+  }
+}
+
+pub spec fn Graph.is_closed_circle(self, members: [Text], id: Str) -> Bool {
+  not members.is_empty() and every member in members {
+    @is_kind(member, :report)
+      and @leads_to(id, member)
+      and (every other in members { @leads_to(member, other) })
+      and (any source: Text { @has_citation(member, source) })
+      and (every source: Text {
+        if @has_citation(member, source) { members.has(source) }
+      })
+  }
+}
+
 // Says what a claim's support hangs on. It takes one search for each of the claim's origins.
 pub fn Graph.explain(self, id: Str) -> Explanation fails Problem {
+  claim terminates
+  claim never panics
   claim succeeds == @is_kind(id, :claim)
   claim if succeeds { @are_origins(result.origins, id) }
 
@@ -116,6 +149,15 @@ pub fn Graph.explain(self, id: Str) -> Explanation fails Problem {
   }
 
   claim if succeeds { @has_every_weak_point(result.weak_points, id) }
+
+  // Each dead end is real, and a claim with no origin always shows why.
+  claim if succeeds {
+    every dead_end in result.dead_ends { @is_dead_end(dead_end, id) }
+  }
+
+  claim if succeeds and result.origins.is_empty() {
+    result.citations.is_empty() or not result.dead_ends.is_empty()
+  }
 
   node = @number(id)
   if @network.kinds[node] != :claim { fail :not_a_claim(id) }
@@ -200,32 +242,51 @@ fn Graph.weak_points(self, region: Region, reliance: Reliance) -> List<WeakPoint
 }
 
 fn Graph.dead_ends(self, region: Region) -> List<DeadEnd> {
-  var found = List<(Size, DeadEnd)>()
-  for end in ends.one_of_each(region.back_links) {
-    // Trails also end at a standing origin, and at a claim that cites nothing.
-    if region.is_blocked[end] or @kind_in(region, end) == :report {
-      found.push(@dead_end(region, end))
-    }
-  }
+  proved require @has_region(region) and @is_kind(@name(region, 0), :claim)
+  claim every dead_end in result { @is_dead_end(dead_end, @name(region, 0)) }
+  claim if result.is_empty() { @needs_no_dead_end(region) }
 
+  all_ends = ends.one_of_each(region.back_links)
+  prove ends.leads_to_any(region.back_links, 0, all_ends)
+  proof end_is_dead_or_harmless(self, region, all_ends[0])
+
+  // Trails also end at a standing origin, and at a claim that cites nothing.
+  dead = all_ends.filter(end => region.is_blocked[end] or @kind_in(region, end) == :report)
+  var found = dead.map(end => @dead_end(region, end))
   found.sort_by(pair => pair.0)
   found.map(pair => pair.1)
 }
 
 // Returns the number of the first record of the dead end that `end` is in, and that dead end.
 fn Graph.dead_end(self, region: Region, end: Size) -> (Size, DeadEnd) {
+  proved require @has_region(region)
+    and end < region.nodes.size
+    and ends.is_in_end(region.back_links, end)
+  proved require region.is_blocked[end] or @is_kind(@name(region, end), :report)
+  claim @is_dead_end(result.1, @name(region, 0))
+
   node = region.nodes.key_at(end)
   if region.is_blocked[end] {
-    return (node, :retracted(@id(node), @ids_of(in_order_added(region, region.back_links[end]))))
+    cited_by = @ids_of(in_order_added(region, region.back_links[end]))
+    proof citers_are_named(self, region, end, cited_by)
+    return (node, :retracted(@id(node), cited_by))
   }
 
   if region.links[end].is_empty() { return (node, :cites_nothing(@id(node))) }
-  members = in_order_added(region, walk.search(region.links, region.is_blocked, end).nodes)
-  (members[0], :circle(@ids_of(members)))
+  group = walk.search(region.links, region.is_blocked, end).nodes
+  members = in_order_added(region, group)
+  ids = @ids_of(members)
+  proof circle_is_named(self, region, end, group, ids)
+  (members[0], :circle(ids))
 }
 
 // Turns a region's numbers back into the network's, and sorts them.
 fn in_order_added(region: Region, nodes: [Size]) -> List<Size> {
+  proved require every node in nodes { node < region.nodes.size }
+  claim every outer: Size {
+    result.has(outer) == (region.nodes.position(outer) is some(node) and nodes.has(node))
+  }
+
   nodes.map(node => region.nodes.key_at(node)).sorted()
 }
 

@@ -28,7 +28,9 @@ pub spec fn Region.is_behind(self, links: [List<Size>], is_blocked: [Bool], star
       and outer < is_blocked.size
       and @is_blocked[node] == is_blocked[outer]
       and if @is_blocked[node] {
-        @links[node].is_empty()
+        @links[node].is_empty() and any from: Size {
+          walk.leads(links, is_blocked, start, from) and walk.is_link(links, from, outer)
+        }
       } else {
         walk.leads(links, is_blocked, start, outer)
           and is_renumbered(@links[node], links[outer], @nodes)
@@ -50,10 +52,12 @@ pub fn Region.behind(links: [List<Size>], is_blocked: [Bool], start: Size) -> Re
   var nodes = Set.of(open)
   prove nodes.keys() == open
   for done, from in open {
-    invariant adds_blocked(nodes, open, is_blocked) and has_targets(nodes, links, open[..done])
+    invariant adds_blocked(nodes, open, links, is_blocked)
+      and has_targets(nodes, links, open[..done])
 
     for seen, to in links[from] {
-      invariant adds_blocked(nodes, open, is_blocked) and has_targets(nodes, links, open[..done])
+      invariant adds_blocked(nodes, open, links, is_blocked)
+        and has_targets(nodes, links, open[..done])
       invariant every each in links[from][..seen] { nodes.has(each) }
 
       prove if not is_blocked[to] { open.has(to) } by {

@@ -59,12 +59,7 @@ pub fn Reliance.of(region: Region, is_origin: [Bool]) -> Reliance {
 
   size = region.nodes.size
   var is_cited = List.filled(size, false), is_blocked = copy region.is_blocked
-  for done, node in region.links[0] {
-    invariant is_cited.size == size
-      and every each in 0..size { is_cited[each] == region.links[0][..done].has(each) }
-
-    is_cited[node] = true
-  }
+  walk.set_each(edit is_cited, region.links[0], true)
 
   var reliance = Reliance { origins: [], given: List.filled(size, []), lost: List.filled(size, []) }
   reach = walk.search(region.links, region.is_blocked, 0)

@@ -169,3 +169,18 @@ pub fn Reach.trail_to(
 
   backward.reversed()
 }
+
+pub fn set_each(edit flags: [Bool], nodes: [Size], value: Bool) {
+  proved require every node in nodes { node < flags.size }
+  claim every node in 0..flags.size {
+    flags[node] == if nodes.has(node) { value } else { (old flags)[node] }
+  }
+
+  for done, node in nodes {
+    invariant every each in 0..flags.size {
+      flags[each] == if nodes[..done].has(each) { value } else { (old flags)[each] }
+    }
+
+    flags[node] = value
+  }
+}

@@ -169,3 +169,133 @@ proof fn no_point_is_missed(graph: Graph, region: Region, found: Reliance, point
     lost_is_exact(graph, region, found, report, origin)
   }
 }
+
+// The claim cites nothing, or has an origin.
+spec fn Graph.needs_no_dead_end(self, region: Region) -> Bool {
+  region.links[0].is_empty() or any origin: Text { @supports(origin, @name(region, 0)) }
+}
+
+proof fn end_is_dead_or_harmless(graph: Graph, region: Region, end: Size) {
+  require graph.has_region(region), end < region.nodes.size, ends.is_in_end(region.back_links, end)
+  claim region.is_blocked[end]
+    or graph.is_kind(graph.name(region, end), :report)
+    or graph.needs_no_dead_end(region)
+
+  node = region.nodes.key_at(end)
+  if graph.network.kinds[node] == :claim {
+    // Nothing cites a claim, so this is the one that's explained, and nothing leads back to it.
+    walk.last_link(graph.network.cites, graph.network.is_retracted, region.nodes.key_at(0), node)
+    if region.links[end].first() is some(cited) {
+      open = ends.unblocked(region.back_links)
+      walk.trail_leads(region.back_links, open, walk.Route { nodes: [cited, end] }, cited, end)
+      walk.first_link(region.back_links, open, end, cited)
+      prove every from: Size { not walk.is_link(region.links, from, end) } by {
+        same_links(graph, region, from, node)
+      }
+    }
+  } else if graph.network.kinds[node] == :origin and not region.is_blocked[end] {
+    prove graph.supports(graph.name(region, end), graph.name(region, 0))
+  }
+}
+
+// A region has just the citations of its standing records.
+proof fn same_links(graph: Graph, region: Region, from: Size, target: Size) {
+  require graph.has_region(region)
+  claim (region.nodes.position(target) is some(to) and walk.is_link(region.links, from, to))
+    == (walk.is_open(region.is_blocked, from)
+      and graph.network.has_citation(region.nodes.key_at(from), target))
+}
+
+// These are the ids of the nodes, in any order.
+spec fn Graph.are_names_of_set(self, region: Region, nodes: [Size], ids: [Text]) -> Bool {
+  every id: Text {
+    ids.has(id)
+      == (@descriptions.position(id) is some(outer)
+        and region.nodes.position(outer) is some(node)
+        and nodes.has(node))
+  }
+}
+
+proof fn citers_are_named(graph: Graph, region: Region, end: Size, ids: [Text]) {
+  require graph.has_region(region), end < region.nodes.size, region.is_blocked[end]
+  require graph.are_names_of_set(region, region.back_links[end], ids)
+  claim graph.are_citers(ids, graph.name(region, end), graph.name(region, 0))
+
+  prove every citer: Text {
+    ids.has(citer)
+      == (graph.leads_to(graph.name(region, 0), citer)
+        and graph.has_citation(citer, graph.name(region, end)))
+  } by {
+    if graph.descriptions.position(citer) is some(outer) {
+      same_trails(region, graph.network.cites, graph.network.is_retracted, 0, outer)
+      if region.nodes.position(outer) is some(from) {
+        same_links(graph, region, from, region.nodes.key_at(end))
+      }
+    }
+  }
+
+  prove every from: Size {
+    if walk.leads(graph.network.cites, graph.network.is_retracted, region.nodes.key_at(0), from)
+        and graph.network.has_citation(from, region.nodes.key_at(end)) {
+      ids.has(graph.descriptions.key_at(from))
+    }
+  }
+}
+
+proof fn circle_is_named(graph: Graph, region: Region, end: Size, group: [Size], ids: [Text]) {
+  require graph.has_region(region),
+    walk.is_open(region.is_blocked, end),
+    not region.links[end].is_empty()
+  require ends.is_in_end(region.back_links, end), graph.is_kind(graph.name(region, end), :report)
+  require every node: Size {
+    group.has(node) == walk.leads(region.links, region.is_blocked, end, node)
+  }
+
+  require graph.are_names_of_set(region, group, ids)
+  claim graph.is_closed_circle(ids, graph.name(region, 0))
+
+  ends.end_is_closed(region.links, region.back_links, region.is_blocked, end, group)
+  prove ids.has(graph.name(region, end)) by {
+    walk.first_link(region.links, region.is_blocked, end, end)
+  }
+
+  prove every node in group {
+    walk.is_open(region.is_blocked, node) and not region.links[node].is_empty()
+  } by {
+    walk.first_link(region.links, region.is_blocked, node, end)
+  }
+
+  prove every from in group {
+    every to in group {
+      graph.leads_to(graph.name(region, from), graph.name(region, to))
+    }
+  } by {
+    same_trails(
+      region,
+      graph.network.cites,
+      graph.network.is_retracted,
+      from,
+      region.nodes.key_at(to),
+    )
+  }
+
+  prove every node in group {
+    graph.has_citation(graph.name(region, node), graph.name(region, region.links[node][0]))
+      and graph.is_kind(graph.name(region, node), :report)
+  } by {
+    walk.last_link(
+      graph.network.cites,
+      graph.network.is_retracted,
+      region.nodes.key_at(end),
+      region.nodes.key_at(node),
+    )
+  }
+
+  prove every node in group {
+    every source: Text {
+      if graph.has_citation(graph.name(region, node), source) { ids.has(source) }
+    }
+  } by {
+    same_links(graph, region, node, graph.place(source))
+  }
+}

@@ -2,15 +2,25 @@
 
 part of region
 
-// `nodes` begins with the open nodes, and the rest are blocked.
-spec fn adds_blocked(nodes: Set<Size>, open: [Size], is_blocked: [Bool]) -> Bool {
+// `nodes` begins with the open nodes, and the rest are blocked ones that they point to.
+spec fn adds_blocked(
+  nodes: Set<Size>,
+  open: [Size],
+  links: [List<Size>],
+  is_blocked: [Bool],
+) -> Bool {
   nodes.size > 0
     and open.size > 0
     and nodes.key_at(0) == open[0]
     and (every node in open { nodes.has(node) })
     and (every node: Size {
       if nodes.has(node) {
-        node < is_blocked.size and (is_blocked[node] or open.has(node))
+        node < is_blocked.size
+          and if is_blocked[node] {
+            any from in open { walk.is_link(links, from, node) }
+          } else {
+            open.has(node)
+          }
       }
     })
 }

@@ -232,3 +232,8 @@ pub proof fn first_link(links: [List<Size>], is_blocked: [Bool], from: Size, to:
     }
   }
 }
+
+pub proof fn last_link(links: [List<Size>], is_blocked: [Bool], from: Size, to: Size) {
+  require leads(links, is_blocked, from, to)
+  claim from == to or any via: Size { is_link(links, via, to) }
+}
