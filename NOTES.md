@@ -65,4 +65,4 @@ None.
 - `explain` explains a claim as often as it's named. If it refuses an id, it prints only the error
   for the first such id. A retracted source is refused like a standing one, as not a claim.
 - Explaining a claim with five citations, twenty origins and 200,000 reports behind it takes a few
-  seconds at most, whatever their shape.
+  seconds at most, in a chain, a circle or a tangle.

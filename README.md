@@ -26,6 +26,22 @@ claim to it with nothing retracted on the way.
       closure loses tip, and has 2 independent origins left
     The file is unchanged. To make this last, add the line: retract tip
 
+    $ tmp/main explain demo/bridge.txt cracks bribe
+    cracks (The bridge has cracks): 1 independent origin
+      Cites:
+        herald gives tip
+        courier gives tip
+        radio gives tip
+        blog gives tip
+        wiki gives tip
+      Weak points:
+        without blog, it loses tip, and is unsupported
+    bribe (The inspector took a bribe): 0 independent origins
+      Cites:
+        digest gives nothing
+      Dead ends:
+        digest cites only itself
+
 `retract` takes several sources too, and applies them in turn. The exit code is 1 for a mistake in
 the records or an id that's refused, 2 for a bad command line or an unreadable file, and 3 if output
 was lost. If its output is a pipe that's been closed, as by `head`, it ends by SIGPIPE instead.
@@ -49,6 +65,20 @@ In a file, an id can't have a character that the command would have to replace i
 such as a control character or a direction mark. So the line that `retract` suggests can be added as
 it's printed, on a line of its own. A description can have them, and the library's `add` takes such
 ids.
+
+### Explanations
+`explain` takes the claims that you name, in that order, or else every claim in the order added. An
+empty section is left out, and a claim with no citation gets only `Cites nothing.`
+- **Cites** has each source that the claim cites directly, in the order first cited. It gives some
+  origins or nothing, or is firsthand, or is retracted.
+- **Weak points** has each standing report, however far back, whose retraction alone would cost the
+  claim an origin. Those that cost the most come first, and then the nearest.
+- **Dead ends** shows where the claim's standing trails stop short of a standing origin, even if it
+  has other support. That's at a retracted source, which is shown with the records on those trails
+  that cite it, at a report that cites nothing, or in a closed circle: reports that all lead to each
+  other, and cite nothing else, not even something retracted. A report that only leads into a dead
+  end isn't one. Citers and a circle's members are in the order added, and so are the lines, by
+  their first ids.
 
 ### Ids that look the same
 A record is refused if its id looks the same as an earlier record's, of any kind, in a file or in the
@@ -98,6 +128,7 @@ the evidence/ folder here.
 | `cite(from, to)` | Records that a claim or a report cites a source. |
 | `origins(id)` | Lists the independent origins that still stand, nearest first. |
 | `trails(id)` | Gives a shortest standing trail to each of them. |
+| `explain(claim)` | Gives a claim's `origins`, `citations`, `weak_points` and `dead_ends`, as data. |
 | `retract(source)` | Retracts it, and lists the claims that lost origins (`affected`), and those that led to it but lost none (`unharmed`). |
 | `mark_retracted(source)` | Retracts it without working out those lists. |
 | `get(id)`, `ids(kind)` | Read records back. |
@@ -111,6 +142,11 @@ leads to. Loading and tracing a circle of a million reports takes under a second
 does a retraction that affects 300,000 claims with short trails. The slow case is many claims over
 one large tangle: 1,000 claims that each lead to 100,000 reports take about 35 seconds.
 
+`explain` also takes a search for each of the claim's origins. With twenty origins behind 200,000
+reports, the command takes about a second and 300 MB for a chain or a circle, and about 3 seconds
+for a tangle of two million citations. Its slow case is many origins behind one large tangle: 1,000
+behind 200,000 reports take about 20 seconds.
+
 ## What's proved
 These hold of the library's calls, for every graph:
 - The origins that are listed are exactly those with an unretracted trail, and none is listed twice.
@@ -123,6 +159,13 @@ These hold of the library's calls, for every graph:
   origin is left.
 - A claim is listed as unharmed exactly when it had a standing trail to the source, and lost no
   origin. Both lists are in the order that the claims were added, and no claim is listed twice.
+- An explanation's weak points are exactly the reports whose retraction alone would cost the claim
+  an origin. Each has just the origins that `retract` would take away, and the number left.
+- Its citations are just the sources that the claim cites, each with its true kind and standing, and
+  a standing report with just its own origins. Together they give just the claim's origins.
+- Each dead end that it lists is one, and a claim with no origin either cites nothing or has a dead
+  end. That no other dead end is left out is only tested.
+- `explain` is refused just when the id isn't a claim's.
 - No two records have ids that look the same. Working out how an id looks is only tested.
 - Adding, citing and retracting are refused just when they should be (an id that's unknown, repeated
   or looks like another, an origin that cites, a claim that's cited or retracted, a second
@@ -138,7 +181,8 @@ These hold of the library's calls, for every graph:
 
 ## What's only tested
 - Against a slow model: that trails are shortest, which one wins a tie, and the order of origins and
-  of lost origins.
+  of lost origins. Also that an explanation has every dead end, that it has no citation, weak point,
+  dead end, citer or circle's member twice, and the order of everything in it.
 - On generated ids: which ones look the same, and that the refusal names both.
 - On generated files: that a file with no mistake loads, that its graph is just the one that its
   entries give as calls, descriptions included, and that a bad line is pointed out by its number.

@@ -12,8 +12,8 @@ import ./walk
 // can't reach the trail's end without, including those two.
 pub data Sweep { reached: List<Size>, bottlenecks: List<Size> }
 
-// `is_blocked` is used for marks, and then put back as it was,
-// since a copy would cost as much for a short search as for a long one.
+// `is_blocked` is used for marks, and then put back as it was, since a copy would cost as much for
+// a short search as for a long one.
 pub fn sweep(links: [List<Size>], edit is_blocked: [Bool], trail: [Size]) -> Sweep {
   proved require walk.is_graph(links, is_blocked) and trail.size > 0 and walk.has_no_repeats(trail)
   proved require walk.is_trail(links, is_blocked, trail, trail[0], trail[trail.size - 1])
