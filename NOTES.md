@@ -1,7 +1,10 @@
 # Notes
 
 ## Open questions
-None.
+- Should a file refuse an id that begins with `#`? Such a record still loads, but no `cite` line can
+  name it, since a comment starts there. So an older file's `cite c -> memo #1` now cites only memo,
+  with no warning, and its `cite c -> #1` or `cite #1 -> memo` is refused. Refusing the id would
+  point out every such file, and end the exception for `retract` lines below.
 
 ## Rules that must always hold
 1. One origin counts once, however many reports repeat it and however many routes lead to it.
@@ -25,6 +28,8 @@ None.
 11. The origins under a claim's citations, firsthand ones included, are together just those that
     count for it.
 12. A claim with no origin always shows why: it cites nothing, or it has a dead end.
+13. A source that's only mentioned in a comment is never cited or retracted by it.
+14. A mistake before a comment is still refused, with its line's number.
 
 ## Other rules
 - A citation covers a whole report, so a claim gets every origin that its reports lead to. An article
@@ -47,6 +52,11 @@ None.
   order that `origins` gave them just before.
 - In a file, an id can't begin or end with `->`, and a description can't begin with it, since that
   was meant as a citation. For this rule, any Unicode space counts as a space.
+- A `retract` line has no comment if every word after `retract` is a source's id, since the command
+  may have suggested it (rule 9). So if `#1` is a source, `retract tip #1` retracts both, but
+  `retract tip #1 # withdrawn` retracts only tip.
+- Only a space, a tab or a form feed parts a comment from the word before it. After another space,
+  such as a no-break one, a `#` is inside a word, since an id can have such a space.
 - Only LF, CR LF and CR end a line. Editors disagree about Unicode's other breaks (VT, FF, NEL,
   U+2028 and U+2029), so a line is refused if a keyword follows one of those in the middle of it.
   Before any other word, even a mistyped keyword, the break is part of the description or comment.
