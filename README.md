@@ -53,18 +53,26 @@ the plain one.
 The file is UTF-8, with one entry on each line, in any order. An id is any word, such as a URL, and
 the description after it is optional. Read `->` as "cites".
 
-    # A comment has a line to itself.
+    # A comment has a line to itself, or ends a citation or a retraction.
     claim   cracks  The bridge has cracks
     report  herald  The Herald, 3 March
     origin  memo    The engineer's memo
     cite    cracks -> herald memo
-    cite    herald -> memo
-    retract herald
+    cite    herald -> memo  # on page 2
+    retract herald          # withdrawn on 5 March
 
 In a file, an id can't have a character that the command would have to replace in order to print it,
 such as a control character or a direction mark. So the line that `retract` suggests can be added as
 it's printed, on a line of its own. A description can have them, and the library's `add` takes such
 ids.
+
+### Comments
+On a `cite` or a `retract` line, a comment starts at a word that begins with `#`, and runs to the end
+of the line. What's before it must be a whole entry. Comments aren't kept or printed. A `#` inside a
+word starts none, as in `doc:/memo#p2`, and nor does one on a record's line, as in `Invoice #12`.
+
+**Avoid an id that begins with `#`, since a `cite` line takes it for a comment.** So does a `retract`
+line, unless every word after `retract` is a source's id, as in a line that the command suggests.
 
 ### Explanations
 `explain` takes the claims that you name, in that order, or else every claim in the order added. An

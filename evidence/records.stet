@@ -1,12 +1,12 @@
 // Reads a file of records, which has one on each line, in any order.
 //
-//     # A comment has a line to itself.
+//     # A comment has a line to itself, or ends a citation or a retraction.
 //     claim   cracks  The bridge has cracks
 //     report  herald  The Herald, 3 March
 //     origin  memo    The engineer's memo
 //     cite    cracks -> herald memo
-//     cite    herald -> memo
-//     retract herald
+//     cite    herald -> memo  # on page 2
+//     retract herald          # withdrawn on 5 March
 
 pub module
 
@@ -129,8 +129,8 @@ fn read_links(edit graph: Graph, id_sizes: Set<Int>, line: Str) {
   }
 
   (keyword, rest) = cut_word(line)
-  if keyword == "cite" { add_citations(edit graph, rest) }
-  if keyword == "retract" { add_retractions(edit graph, rest) }
+  if keyword == "cite" { add_citations(edit graph, words_before_comment(rest)) }
+  if keyword == "retract" { add_retractions(edit graph, retracted_ids(graph, rest)) }
   if Kind.from_name(keyword) is not none and points_at_source(graph, id_sizes, rest) {
     fail Mistake.malformed(cite_usage)
   }
@@ -181,14 +181,31 @@ fn points_at_source(graph: Graph, id_sizes: Set<Int>, text: Str) -> Bool {
   false
 }
 
-const cite_usage = "cite ID -> SOURCE..."
+// A comment starts at a word that begins with `#`, and runs to the end of the line.
+fn words_before_comment(text: Str) -> List<Str> {
+  var words = text.words().list()
+  if words.find_where(word => word.starts_with("#")) is some(start) { words.truncate(start) }
+  words
+}
 
-fn add_citations(edit graph: Graph, rest: Str) {
-  claim if succeeds {
-    has_citations(graph, rest) and keeps_records(graph, old graph) and keeps_links(graph, old graph)
-  }
+// A source's id can begin with `#`, and the line that the command suggests for it has to work. So a
+// retraction that has nothing but sources has no comment.
+fn retracted_ids(graph: Graph, rest: Str) -> List<Str> {
+  from rest
 
   words = rest.words().list()
+  if words.all(word => graph.is_source(word)) { words } else { words_before_comment(rest) }
+}
+
+const cite_usage = "cite ID -> SOURCE..."
+
+fn add_citations(edit graph: Graph, words: [Str]) {
+  claim if succeeds {
+    has_citations(graph, words)
+      and keeps_records(graph, old graph)
+      and keeps_links(graph, old graph)
+  }
+
   if words.size < 3 or words[1] != "->" { fail Mistake.malformed(cite_usage) }
   for done, source in words[2..] {
     invariant keeps_records(graph, old graph) and keeps_links(graph, old graph)
@@ -198,15 +215,14 @@ fn add_citations(edit graph: Graph, rest: Str) {
   }
 }
 
-fn add_retractions(edit graph: Graph, rest: Str) {
+fn add_retractions(edit graph: Graph, sources: [Str]) {
   claim if succeeds {
-    has_retractions(graph, rest)
+    has_retractions(graph, sources)
       and keeps_records(graph, old graph)
       and keeps_links(graph, old graph)
   }
 
-  if rest.is_empty() { fail Mistake.malformed("retract SOURCE...") }
-  sources = rest.words().list()
+  if sources.is_empty() { fail Mistake.malformed("retract SOURCE...") }
   for done, source in sources {
     invariant keeps_records(graph, old graph) and keeps_links(graph, old graph)
     invariant every id in sources[..done] { graph.has(id) and not graph.is_standing(id) }

@@ -101,3 +101,48 @@ test "a mistake in a keyword or a record is pointed out before one in a citation
   expect load("cite a -> b\nretract b\nclaim\nClaim a") fails BadLine { number: 3, .. }
   expect load("claim a\nretract b\ncite a -> b") fails BadLine { number: 2, .. }
 }
+
+test "a source that's only mentioned in a comment isn't retracted" {
+  graph = load("""
+    claim c
+    origin tip
+    origin memo
+    cite c -> tip memo
+    retract tip # withdrawn on 5 March, but memo stands
+    """)
+
+  expect graph.origins("c") == ["memo"]
+  expect graph.get("tip")?.is_retracted == true
+  expect graph.get("memo")?.is_retracted == false
+}
+
+test "a comment starts only where a word does" {
+  entry = "claim c\norigin o\n{each("cite c -> o", "retract o")}"
+  for gap in [" ", "\t", "\u{c}"] { expect load("{entry}{gap}# note") == load(entry) }
+  for gap in ["", "\u{a0}", "\u{b}", "\u{2028}"] {
+    expect complaint("{entry}{gap}# note") == "line 3: no record has the id 'o{gap}#'"
+  }
+}
+
+const hash_ids = "claim c\nclaim #c\norigin tip\norigin memo\norigin #1"
+
+fn retracted_by(line: Str) -> List<Text> {
+  graph = load("{line}\n{hash_ids}")
+  graph.ids(:origin).filter(id => graph.get(id)?.is_retracted == true)
+}
+
+test "a retraction that has nothing but sources has no comment" {
+  expect retracted_by("retract #1") == ["#1"]
+  expect retracted_by("retract tip #1") == ["tip", "#1"]
+  expect retracted_by("retract tip #1 memo") == ["tip", "memo", "#1"]
+}
+
+test "on any other line, even an id starts a comment if it begins with #" {
+  for comment in ["#2", "#c", "#memo", "# #1", "#1 stands", "#1 # withdrawn"] {
+    expect retracted_by("retract tip {comment}") == ["tip"]
+  }
+
+  expect complaint("retract #1 # withdrawn\n{hash_ids}") == "line 1: expected 'retract SOURCE...'"
+  expect complaint("retract zz #1\n{hash_ids}") == "line 1: no record has the id 'zz'"
+  expect load("cite c -> tip #1\n{hash_ids}").origins("c") == ["tip"]
+}

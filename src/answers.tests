@@ -28,3 +28,14 @@ test "it does so for each character in the blocks that have controls, spaces and
     expect_works_with(Char.of(u32(code)) else panic("it's no surrogate"))
   }
 }
+
+test "it does so wherever it has an id that could be taken for a comment" {
+  ids: List<Text> = ["tip", "memo", "#", "#1"]
+  text = ids.map(id => "origin {id}\n").join("")
+  var named = List<Text>()
+  for at in [each(0..4), each(0..4), each(0..4)] { named.push_unique(ids[at]) }
+
+  output = printable(retract(records.load(text), named))
+  graph = records.load("{text}{output.cut_text("add the line: ").1 else ""}")
+  for id in ids { expect graph.get(id)?.is_retracted == named.has(id) }
+}

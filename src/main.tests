@@ -484,3 +484,73 @@ test "an explanation can't send escapes to the terminal" with scenarios {
     "a (\u{fffd}[2J b): 0 independent origins\n  Cites nothing.",
   )
 }
+
+test "a retraction can end with a comment" with scenarios {
+  records = """
+    claim c
+    origin tip
+    origin memo
+    cite c -> tip memo
+    retract tip # withdrawn on 5 March, but memo stands
+    """
+
+  with_tool(() => {
+    write_file("noted", records)
+    expect run_command("trace noted c") == prints("c: 1 independent origin\n  memo\n    c -> memo")
+  })
+}
+
+test "a citation can end with a comment that has ids, keywords and arrows" with scenarios {
+  expected = """
+    c: 1 independent origin
+      Cites:
+        r gives x
+      Weak points:
+        without r, it loses x, and is unsupported
+    """
+
+  records = """
+    claim c
+    report r
+    origin x
+    origin y
+    cite c -> r #checked by phone
+    cite r -> x # not r -> y # and don't retract x
+    """
+
+  expect_explained(records.replace(" #", each(" #", "\t#")), expected)
+}
+
+test "a # inside an id or on a record's line starts no comment" with scenarios {
+  expected = """
+    c: 1 independent origin
+      doc:/memo#p2 (Invoice #12 # a copy)
+        c -> doc:/memo#p2
+    """
+
+  with_tool(() => {
+    write_file(
+      "noted",
+      "claim c\norigin doc:/memo#p2 Invoice #12 # a copy\ncite c -> doc:/memo#p2 #",
+    )
+    expect run_command("trace noted c") == prints(expected)
+  })
+}
+
+test "a comment hides no mistake" with scenarios {
+  (line, reason) = each(
+    ("cite c -> # o", "expected 'cite ID -> SOURCE...'"),
+    ("retract # o", "expected 'retract SOURCE...'"),
+    ("cite c -> o zz # page 2", "no record has the id 'zz'"),
+    ("cite c -> o# page 2", "no record has the id 'o#'"),
+    (
+      "cite c -> o # page 2\u{2028}retract o",
+      "'retract' follows an unusual line break: replace that with a newline or a space",
+    ),
+  )
+
+  with_tool(() => {
+    write_file("bad", "claim c\norigin o\n{line}")
+    expect run_command("claims bad") == refuses(1, "line 3: {reason}")
+  })
+}

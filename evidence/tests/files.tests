@@ -9,6 +9,7 @@ table Name   | kind: Kind | id: Str {
   plain      | :claim     | "c"
   keyword    | :claim     | "cite"
   hash       | :claim     | "#1"
+  inner_hash | :claim     | "c#1"
   upper      | :report    | "C"
   longer     | :report    | "cc"
   arrow      | :report    | "a->b"
@@ -57,7 +58,8 @@ fn some_ids(edit rng: random.Rng, names: [Name], most: Int) -> Ids {
 
 // A file with no mistake. Its lines are shuffled, and may repeat a citation or a retraction.
 fn valid_lines(edit rng: random.Rng) -> List<Line> {
-  citers = Name.all.filter(name => name.kind != :origin)
+  // On a `cite` line, "#1" would start a comment.
+  citers = Name.all.filter(name => name.kind != :origin and name != :hash)
   sources = Name.all.filter(name => name.kind != :claim)
   var lines = List<Line>()
   for name in Name.all {
@@ -86,12 +88,27 @@ fn words_of(line: Line) -> List<Text> {
   }
 }
 
-// Mixes the kinds of space and of line ending, and may leave off the last ending.
+fn may_have_comment(line: Line) -> Bool {
+  line is :cite(_, _) | :retract(_) | :garbled(:no_arrow | :no_source | :bare_retract)
+}
+
+// A comment's words, which would change the graph or be refused if they were read.
+fn some_comment(edit rng: random.Rng) -> List<Text> {
+  choices: List<Text> = Name.all.map(name => "{name.id}") + ["->", "#", "missing"]
+  var words: List<Text> = [if rng.below(2) == 0 { "#" } else { "#{pick(edit rng, choices)}" }]
+  for _ in 0..rng.below(4) { words.push(pick(edit rng, choices)) }
+  words
+}
+
+// Mixes the kinds of space and of line ending, ends some lines with a comment, and may leave off
+// the last ending.
 fn write(edit rng: random.Rng, lines: [Line]) -> Text {
   var text: Text = pick(edit rng, ["", "\u{feff}"])
   for index, line in lines {
     text.add(pick(edit rng, ["", "", " ", "\t"]))
-    for position, word in words_of(line) {
+    var words = words_of(line)
+    if may_have_comment(line) and rng.below(3) == 0 { words.append(some_comment(edit rng)) }
+    for position, word in words {
       if position > 0 { text.add(pick(edit rng, [" ", "\t", "  \t "])) }
       text.add(word)
     }
@@ -163,15 +180,18 @@ fn bad_lines() -> List<(Line, Mistake)> {
   var bad: List<(Line, Mistake)> = [
     (:cite("missing", ["cc"]), :refused(:unknown_id("missing"))),
     (:cite("retract", ["cc"]), :refused(:origin_cites("retract"))),
+    (:cite("#1", ["cc"]), :malformed("cite ID -> SOURCE...")),
+    (:cite("c", ["#1", "cc"]), :malformed("cite ID -> SOURCE...")),
+    (:retract(["#1", "cc"]), :malformed("retract SOURCE...")),
   ]
   for position in 0..3 {
     var sources: List<Text> = ["C", "cc", "retract"]
     sources[position] = "Cc"
     bad.push((:cite("c", sources), :refused(:unknown_id("Cc"))))
     bad.push((:retract(sources), :refused(:unknown_id("Cc"))))
-    sources[position] = "#1"
-    bad.push((:cite("c", sources), :refused(:claim_is_cited("#1"))))
-    bad.push((:retract(sources), :refused(:not_a_source("#1"))))
+    sources[position] = "c#1"
+    bad.push((:cite("c", sources), :refused(:claim_is_cited("c#1"))))
+    bad.push((:retract(sources), :refused(:not_a_source("c#1"))))
   }
 
   for garble in Garble.all { bad.push((:garbled(garble), garble.mistake)) }
@@ -292,6 +312,15 @@ test "an entry that only some editors show on a line of its own is pointed out" 
 test "a pasted line break that hides no entry stays in its description or comment" {
   pasted = "The Herald,{each(odd_breaks)}{each("3 March", "reported late", "# retract o")}"
   expect records.load("# {pasted}\norigin o {pasted}").get("o")?.description == pasted
+}
+
+test "a line break in a comment after an entry is refused just when a keyword follows it" {
+  entry = "claim c\norigin o\norigin p\n{each("cite c -> o", "retract o")}"
+  text = "{entry} # page 2{each(odd_breaks)}"
+  expect records.load("{text}p") == records.load(entry)
+  for keyword in ["claim", "report", "origin", "cite", "retract"] {
+    expect refusal("{text}{keyword} p") == BadLine { number: 4, mistake: :hidden_entry(keyword) }
+  }
 }
 
 test "a page break can come before an entry" {
