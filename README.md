@@ -181,9 +181,10 @@ These hold of the library's calls, for every graph:
 - Repeating a citation changes nothing, and it isn't stored again.
 - `get` gives back the record that was added, and says whether it's retracted. `ids` lists every
   record of a kind once, in the order that they were added.
-- If a file loads, the graph has every record's id and kind, every citation and every retraction on
-  its lines, and no line has an unknown keyword. Cutting the text into lines and words is only
-  tested, and so is that the graph has nothing else, such as a retraction that's on no line.
+- If a file loads, the graph has every record's id and kind, and no line has an unknown keyword. Its
+  citations and retractions are exactly those that its lines have before any comment, so a comment
+  cites and retracts nothing. Cutting the text into lines and words is only tested, and so is that
+  the graph has no other record.
 - Each call in the table above ends, even in a circle, and doesn't panic. That leaves out running
   out of memory, and says nothing of how long a call takes.
 
@@ -194,8 +195,8 @@ These hold of the library's calls, for every graph:
 - On generated ids: which ones look the same, and that the refusal names both.
 - On generated files: that a file with no mistake loads, that its graph is just the one that its
   entries give as calls, descriptions included, and that a bad line is pointed out by its number.
-  That includes an entry behind an unusual line break, and each arrow on a record's line that
-  points at a source.
+  That includes a mistake before a comment, an entry behind an unusual line break, and each arrow on
+  a record's line that points at a source.
 - On generated ids in a file: that one is refused just when it can't be printed, and that otherwise
   the line that `retract` suggests loads, and retracts just those sources.
 - By examples: which `Problem` a refusal gives, all that the command prints, and its exit codes. For

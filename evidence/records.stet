@@ -60,11 +60,15 @@ fn load_lines(lines: [Str]) -> Graph fails BadLine {
     every line in lines { has_record(result, line) and has_links(result, line) }
   }
 
+  // It has no other citation or retraction, so nothing in a comment makes one.
+  claim if succeeds { adds_only_links(result, Graph.new(), lines) }
+
   var graph = Graph.new(), id_sizes = Set<Int>()
 
   // The records are all added first, so that a line can name one that's further down.
   for index, line in lines {
     invariant every done in lines[..index] { has_record(graph, done) }
+    invariant adds_only_links(graph, Graph.new(), [])
 
     at_line(index, () => read_record(edit graph, edit id_sizes, line))
   }
@@ -72,6 +76,7 @@ fn load_lines(lines: [Str]) -> Graph fails BadLine {
   for index, line in lines {
     invariant every each in lines { has_record(graph, each) }
     invariant every done in lines[..index] { has_links(graph, done) }
+    invariant adds_only_links(graph, Graph.new(), lines)
 
     at_line(index, () => read_links(edit graph, id_sizes, line))
   }
@@ -94,6 +99,7 @@ fn at_line(index: Int, read_line: fn() fails Mistake | Problem) fails BadLine {
 // Adds the line's record, if it has one, and checks its keyword.
 fn read_record(edit graph: Graph, edit id_sizes: Set<Int>, line: Str) {
   claim if succeeds { has_record(graph, line) and keeps_records(graph, old graph) }
+  claim if succeeds { adds_only_links(graph, old graph, []) }
 
   refuse_hidden_entry(line)
   (keyword, rest) = cut_word(line)
@@ -127,6 +133,8 @@ fn read_links(edit graph: Graph, id_sizes: Set<Int>, line: Str) {
   claim if succeeds {
     has_links(graph, line) and keeps_records(graph, old graph) and keeps_links(graph, old graph)
   }
+
+  claim if succeeds { adds_only_links(graph, old graph, [line]) }
 
   (keyword, rest) = cut_word(line)
   if keyword == "cite" { add_citations(edit graph, words_before_comment(rest)) }
@@ -206,10 +214,13 @@ fn add_citations(edit graph: Graph, words: [Str]) {
       and keeps_links(graph, old graph)
   }
 
+  claim if succeeds { only_cites(graph, old graph, words) }
+
   if words.size < 3 or words[1] != "->" { fail Mistake.malformed(cite_usage) }
   for done, source in words[2..] {
     invariant keeps_records(graph, old graph) and keeps_links(graph, old graph)
     invariant every i in 2..done + 2 { graph.has_citation(words[0], words[i]) }
+    invariant only_cites(graph, old graph, words)
 
     graph.cite(words[0], source)
   }
@@ -222,10 +233,13 @@ fn add_retractions(edit graph: Graph, sources: [Str]) {
       and keeps_links(graph, old graph)
   }
 
+  claim if succeeds { only_retracts(graph, old graph, sources) }
+
   if sources.is_empty() { fail Mistake.malformed("retract SOURCE...") }
   for done, source in sources {
     invariant keeps_records(graph, old graph) and keeps_links(graph, old graph)
-    invariant every id in sources[..done] { graph.has(id) and not graph.is_standing(id) }
+    invariant every id in sources[..done] { is_retracted(graph, id) }
+    invariant only_retracts(graph, old graph, sources)
 
     graph.mark_retracted(source)
   }

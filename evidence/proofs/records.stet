@@ -47,9 +47,59 @@ spec fn has_citations(graph: Graph, words: [[u8]]) -> Bool {
 
 spec fn has_retractions(graph: Graph, sources: [[u8]]) -> Bool {
   every id: Text {
-    if sources.has(id.bytes) { graph.has(id) and not graph.is_standing(id) }
+    if sources.has(id.bytes) { is_retracted(graph, id) }
   }
 }
+
+// Each citation or retraction that's new is on one of the lines, before any comment.
+spec fn adds_only_links(graph: Graph, earlier: Graph, lines: [Str]) -> Bool {
+  (every from: Text {
+    every to: Text {
+      if graph.has_citation(from, to) and not earlier.has_citation(from, to) {
+        any line in lines { line_cites(line, from, to) }
+      }
+    }
+  })
+    and every id: Text {
+      if is_retracted(graph, id) and not is_retracted(earlier, id) {
+        any line in lines { line_retracts(graph, line, id) }
+      }
+    }
+}
+
+spec fn line_cites(line: Str, from: Str, to: Str) -> Bool {
+  (keyword, rest) = cut_word(line)
+  keyword == "cite" and words_cite(before_comment(rest.word_list()), from, to)
+}
+
+spec fn words_cite(words: [[u8]], from: Str, to: Str) -> Bool {
+  words.size >= 3 and from.bytes == words[0] and words[2..].has(to.bytes)
+}
+
+spec fn line_retracts(graph: Graph, line: Str, id: Str) -> Bool {
+  (keyword, rest) = cut_word(line)
+  keyword == "retract" and to_retract(graph, rest.word_list()).has(id.bytes)
+}
+
+// The only links that are new are the citations in these words.
+spec fn only_cites(graph: Graph, earlier: Graph, words: [[u8]]) -> Bool {
+  (every id: Text { is_retracted(graph, id) == is_retracted(earlier, id) }) and every from: Text {
+    every to: Text {
+      if graph.has_citation(from, to) {
+        earlier.has_citation(from, to) or words_cite(words, from, to)
+      }
+    }
+  }
+}
+
+// The only links that are new are the retractions of these sources.
+spec fn only_retracts(graph: Graph, earlier: Graph, sources: [[u8]]) -> Bool {
+  graph.has_same_citations(earlier) and every id: Text {
+    if is_retracted(graph, id) { is_retracted(earlier, id) or sources.has(id.bytes) }
+  }
+}
+
+spec fn is_retracted(graph: Graph, id: Str) -> Bool { graph.has(id) and not graph.is_standing(id) }
 
 // A later line doesn't undo an earlier line's record.
 spec fn keeps_records(graph: Graph, earlier: Graph) -> Bool {
@@ -68,8 +118,6 @@ spec fn keeps_links(graph: Graph, earlier: Graph) -> Bool {
     }
   })
     and every id: Text {
-      if earlier.has(id) and not earlier.is_standing(id) {
-        graph.has(id) and not graph.is_standing(id)
-      }
+      if is_retracted(earlier, id) { is_retracted(graph, id) }
     }
 }
