@@ -74,3 +74,15 @@ expect_line 'o: 1 independent origin'
 echo 'report r Seen->o' >> arrows
 timeout 30 "$PROGRAM" claims arrows 2> out && exit 1
 expect_line "evidence: line 3: expected 'cite ID -> SOURCE...'"
+
+# A million citations that each end with a comment, and a retraction whose comment has a million ids.
+awk 'BEGIN {
+  n = 1000000
+  print "claim c\norigin o\norigin tip\norigin spare\ncite c -> o tip"
+  for (i = 0; i < n; i++) print "report r" i "\ncite c -> r" i " # not spare"
+  printf "retract tip #"
+  for (i = 0; i < n; i++) printf " o"
+}' > comments
+
+timeout 30 "$PROGRAM" trace comments c > out
+printf 'c: 1 independent origin\n  o\n    c -> o\n' | cmp - out
