@@ -156,37 +156,51 @@ for a tangle of two million citations. Its slow case is many origins behind one 
 behind 200,000 reports take about 20 seconds.
 
 ## What's proved
-These hold of the library's calls, for every graph:
-- The origins that are listed are exactly those with an unretracted trail, and none is listed twice.
-  So many routes count once, and a circle adds nothing and keeps nothing alive.
-- Each of those origins gets one trail, of real citations and unretracted records.
+These hold of the library's calls, for every graph. What the command prints is only tested. A
+*standing* trail is one with nothing retracted on it.
+
+**Origins and trails**
+- The origins that are listed are exactly those with a standing trail, and none is listed twice. So
+  many routes count once, and a circle adds nothing and keeps nothing alive.
+- Each of those origins gets one standing trail, of real citations.
+
+**Retractions**
 - `retract` and `mark_retracted` change no other record and no citation, and give nothing new
   support. An origin still counts if it had a standing trail that avoids the retracted source.
-- A claim is listed as affected exactly when it lost an origin, with exactly the origins it lost,
-  each once. Its `standing_count` is the number that `origins` now lists, so it's 0 just when no
-  origin is left.
+- A claim is listed as affected exactly when it lost an origin. It comes with just the origins that
+  it lost, each once, and the true number left.
 - A claim is listed as unharmed exactly when it had a standing trail to the source, and lost no
   origin. Both lists are in the order that the claims were added, and no claim is listed twice.
-- An explanation's weak points are exactly the reports whose retraction alone would cost the claim
-  an origin. Each has just the origins that `retract` would take away, and the number left.
-- Its citations are just the sources that the claim cites, each with its true kind and standing, and
-  a standing report with just its own origins. Together they give just the claim's origins.
-- Each dead end that it lists is one, and a claim with no origin either cites nothing or has a dead
-  end. That no other dead end is left out is only tested.
+
+**Explanations**
+- The weak points are exactly the reports whose retraction alone would cost the claim an origin. Each
+  has just the origins that `retract` would take away, and the number left.
+- The citations are just the sources that the claim cites. Each is rightly shown as retracted, as
+  firsthand, or as a report with just its own origins. Together they give just the claim's origins.
+- Each dead end that's listed is real, and a claim with no origin either cites nothing or has a dead
+  end listed. That every dead end is listed is only tested.
 - `explain` is refused just when the id isn't a claim's.
-- No two records have ids that look the same. Working out how an id looks is only tested.
+
+**Records**
 - Adding, citing and retracting are refused just when they should be (an id that's unknown, repeated
   or looks like another, an origin that cites, a claim that's cited or retracted, a second
   `retract`), and then change nothing.
-- Repeating a citation changes nothing, and it isn't stored again.
+- No two records have [ids that look the same](#ids-that-look-the-same). For this rule and the one
+  above, working out which ids look the same is only tested.
+- Repeating a citation changes nothing.
 - `get` gives back the record that was added, and says whether it's retracted. `ids` lists every
   record of a kind once, in the order that they were added.
-- If a file loads, the graph has every record's id and kind, and no line has an unknown keyword. Its
-  citations and retractions are exactly those that its lines have before any comment, so a comment
-  cites and retracts nothing. Cutting the text into lines and words is only tested, and so is that
-  the graph has no other record.
-- Each call in the table above ends, even in a circle, and doesn't panic. That leaves out running
-  out of memory, and says nothing of how long a call takes.
+
+**Files**
+- If a file loads, the graph has every record's id and kind, and no line has an unknown keyword. That
+  it has their descriptions, and no other record, is only tested.
+- The graph's citations and retractions are exactly those that the lines have before any comment.
+  But a `retract` line whose words are all ids of sources has no comment. So if `#1` is a source,
+  `retract tip #1 memo` retracts all three.
+- For both rules, cutting the text into lines and words is only tested.
+
+**Every call** in the table above ends, even in a circle, and doesn't panic. That leaves out running
+out of memory, and says nothing of how long a call takes.
 
 ## What's only tested
 - Against a slow model: that trails are shortest, which one wins a tie, and the order of origins and
