@@ -54,3 +54,48 @@ Each rule in README.md has claims that bear it out, but for "a comment cites and
 Its claim has the exception in item 1, and README.md now says so there. It also says that the gap in
 how an id looks is shared by the rule on refusals, and no longer says that an explanation gives a
 retracted source's kind.
+
+## 2027-01-06, a second review, of commit 5bf48a0
+No bug found, in places where the review above didn't look. Its seven gaps are still open, and five
+more are listed below.
+
+### What was tried
+- 200 random graphs with long trails and circles, of 100 to 400 reports. In each, 80 sources were
+  retracted in one command, the suggested line was added, and one claim's weak points were compared
+  with retracting each report in turn. A separate model gave the same answers, in the same order.
+- The library, on a graph of 100,000 reports that was built from a known answer, with questions and
+  refused calls between the additions. Then 100 retractions from copies of it, in four tasks at once.
+- Times and memory for other shapes: 50,000 ids on a command line, nine million citations among
+  6,000 records, 300,000 long ids that aren't ASCII, and an id with 400,000 accents. Each took about
+  5 seconds or less, but for items 1 and 4.
+- A file that's replaced while the command runs, one in UTF-16, and one with a UTF-16 line appended.
+  Odd file names, arguments that are empty or aren't UTF-8, keywords as ids, and errors that quote
+  very long ids or count mixed line ends.
+
+### For the owner to decide
+Each was seen, and those most worth a look come first.
+
+1. **Retracting many sources at once can take minutes, even with one claim and no tangle.** Let c
+   cite 100,000 reposts, which each cite the origin tip. `retract` took 5 seconds for 1,000 of the
+   reposts, 53 for 10,000 and 206 for 50,000. With those 50,000 on a `retract` line in the file,
+   `claims` took 0.14. And where 1,000 claims cite one page that cites 10,000 such reposts, retracting
+   500 took 182 seconds. This is the nearest to a bug. It isn't counted as one, since README.md gives
+   the cost: a search for each claim that each retraction reaches. But was "one search for each claim
+   is enough" meant to allow one for each source too?
+2. **A copy counts as a second witness if the arrow on its line is slightly off.** On
+   `claim c / origin memo / origin copy A scan -> memo. / cite c -> memo copy`, c has 2 independent
+   origins. So item 5 above can overstate support, as well as lose it. It also happens where the word
+   after the arrow looks the same as the id by README.md's own rule, as `cafe<U+0301>` does beside
+   the origin `caf<U+00E9>`. Should at least that be refused?
+3. **An appended retraction is lost after a description too, with no comment in the file.** On
+   `claim c / cite c -> tip / origin tip A forum post`, with no last newline, appending the suggested
+   `retract tip` makes the description `A forum postretract tip`. The file loads, and tip still
+   counts. So a cure for item 3 above has to cover more than comments.
+4. **A long chain with an origin at each step is costly, though it's no tangle.** With 50,000 reports
+   that each cite their own origin and the next two reports, `explain` took 49 seconds for one claim,
+   where `claims` took 0.1. With 10,000 that each cite their own origin and the next report, the file
+   is 0.5 MB, but `trace` used 2.4 GB to print 440 MB, and `explain` 2.9 GB to print 350 MB.
+   README.md's only figure for memory is 300 MB.
+5. **A byte that isn't UTF-8 is refused with no line number.** With a Latin-1 `é` in a description on
+   line 502, the error says only that the file `isn't UTF-8 text`, with exit code 2. That's fair for
+   an unreadable file, but leaves the user to hunt for one pasted character.
