@@ -82,6 +82,14 @@ test "add takes the arrows and the unprintable ids that a file can't have" {
   expect graph.get(id)?.description == "Seen -> tip"
 }
 
+test "an id that begins with # can be added and cited, though a file can't have it" {
+  var graph = Graph.new()
+  graph.add(:claim, "c")
+  graph.add(:origin, "#1")
+  graph.cite("c", "#1")
+  expect graph.origins("c") == ["#1"]
+}
+
 test "a citation that's repeated leaves nothing more to search" {
   var graph = rumor()
   graph.cite("d", "tip")

@@ -554,3 +554,40 @@ test "a comment hides no mistake" with scenarios {
     expect run_command("claims bad") == refuses(1, "line 3: {reason}")
   })
 }
+
+test "an id that begins with # is refused, and doesn't cut a citation short" with scenarios {
+  (line, id) =
+    each(("origin #1", "#1"), ("claim #1", "#1"), ("report #1", "#1"), ("origin # todo", "#"))
+  text = "claim c\norigin memo\n{line}\norigin tip\ncite c -> memo #1 tip\n"
+  with_tool(() => {
+    write_file("hash", text)
+    expect run_command("claims hash")
+      == refuses(1, "line 3: the id '{id}' can't begin with '#', which starts a comment")
+  })
+
+  expect records.load(text) fails records.BadLine { number: 3, .. }
+}
+
+test "an id can have a # after its start, beside a comment that looks like an id" with scenarios {
+  expected = """
+    c: 2 independent origins
+      no#1 (Exhibit #1)
+        c -> no#1
+      memo
+        c -> memo
+    """
+
+  records = """
+    claim c
+    origin no#1 Exhibit #1
+    origin tip
+    origin memo
+    cite c -> no#1 tip memo
+    retract tip #1 memo
+    """
+
+  with_tool(() => {
+    write_file("exhibit", "{records}\n")
+    expect run_command("trace exhibit c") == prints(expected)
+  })
+}
