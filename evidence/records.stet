@@ -63,6 +63,9 @@ fn load_lines(lines: [Str]) -> Graph fails BadLine {
   // It has no other citation or retraction, so nothing in a comment makes one.
   claim if succeeds { adds_only_links(result, Graph.new(), lines) }
 
+  // A line can name any of its records, and no id cuts that line short.
+  claim if succeeds { can_name_all(result) }
+
   var graph = Graph.new(), id_sizes = Set<Int>()
 
   // The records are all added first, so that a line can name one that's further down.

@@ -17,7 +17,7 @@ spec fn has_links(graph: Graph, line: Str) -> Bool {
   }
 
   if keyword == "retract" {
-    return has_retractions(graph, to_retract(graph, rest.word_list()))
+    return has_retractions(graph, before_comment(rest.word_list()))
   }
 
   true
@@ -27,14 +27,9 @@ spec fn before_comment(words: [[u8]]) -> [[u8]] {
   words[..words.find_where(word => word.first() == '#') else words.size]
 }
 
-spec fn to_retract(graph: Graph, words: [[u8]]) -> [[u8]] {
-  if every word in words { names_source(graph, word) } { words } else { before_comment(words) }
-}
-
-spec fn names_source(graph: Graph, word: [u8]) -> Bool {
-  any id: Text {
-    id.bytes == word and (graph.is_kind(id, :report) or graph.is_kind(id, :origin))
-  }
+// No id would be taken for the start of a comment.
+spec fn can_name_all(graph: Graph) -> Bool {
+  every id: Text { not (graph.has(id) and id.bytes.first() == '#') }
 }
 
 spec fn has_citations(graph: Graph, words: [[u8]]) -> Bool {
@@ -62,7 +57,7 @@ spec fn adds_only_links(graph: Graph, earlier: Graph, lines: [Str]) -> Bool {
   })
     and every id: Text {
       if is_retracted(graph, id) and not is_retracted(earlier, id) {
-        any line in lines { line_retracts(graph, line, id) }
+        any line in lines { line_retracts(line, id) }
       }
     }
 }
@@ -76,9 +71,9 @@ spec fn words_cite(words: [[u8]], from: Str, to: Str) -> Bool {
   words.size >= 3 and from.bytes == words[0] and words[2..].has(to.bytes)
 }
 
-spec fn line_retracts(graph: Graph, line: Str, id: Str) -> Bool {
+spec fn line_retracts(line: Str, id: Str) -> Bool {
   (keyword, rest) = cut_word(line)
-  keyword == "retract" and to_retract(graph, rest.word_list()).has(id.bytes)
+  keyword == "retract" and before_comment(rest.word_list()).has(id.bytes)
 }
 
 // The only links that are new are the citations in these words.

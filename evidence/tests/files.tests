@@ -14,10 +14,15 @@ table Name   | kind: Kind | id: Str {
   longer     | :report    | "cc"
   arrow      | :report    | "a->b"
   kind_name  | :report    | "origin"
+  only_hash  | :report    | "#"
+  hashtag    | :origin    | "#c"
   url        | :origin    | "https://a.example/é#1"
   wide_space | :origin    | "c\u{a0}c"
   last_word  | :origin    | "retract"
 }
+
+// The library takes every name, but a file can only have these.
+const file_names: List<Name> = Name.all.filter(name => not name.id.starts_with("#"))
 
 table Description | text: Str {
   empty           | ""
@@ -56,13 +61,15 @@ fn some_ids(edit rng: random.Rng, names: [Name], most: Int) -> Ids {
   ids
 }
 
-// A file with no mistake. Its lines are shuffled, and may repeat a citation or a retraction.
-fn valid_lines(edit rng: random.Rng) -> List<Line> {
-  // On a `cite` line, "#1" would start a comment.
-  citers = Name.all.filter(name => name.kind != :origin and name != :hash)
-  sources = Name.all.filter(name => name.kind != :claim)
+// A file with no mistake.
+fn valid_lines(edit rng: random.Rng) -> List<Line> { lines_about(edit rng, file_names) }
+
+// A file of these records. Its lines are shuffled, and may repeat a citation or a retraction.
+fn lines_about(edit rng: random.Rng, names: [Name]) -> List<Line> {
+  citers = names.filter(name => name.kind != :origin)
+  sources = names.filter(name => name.kind != :claim)
   var lines = List<Line>()
-  for name in Name.all {
+  for name in names {
     lines.push(:record(name.kind, name.id, pick(edit rng, Description.all)))
   }
 
@@ -150,7 +157,7 @@ fn expect_same_graph(text: Str, lines: [Line]) {
 
   // `==` ignores the order of the ids, which is what ties each to its citations.
   for kind in Kind.all { expect loaded.ids(kind) == called.ids(kind) }
-  for name in Name.all {
+  for name in file_names {
     expect loaded.get(name.id) == called.get(name.id)
     expect loaded.trails(name.id) == called.trails(name.id)
   }
@@ -164,12 +171,57 @@ test "a file gives the graph that its entries give as calls" (seed: u64) {
   }
 }
 
+test "the first id that would start a comment is pointed out, cited or not" (seed: u64) {
+  var rng = random.new(seed)
+  for _ in 0..5 {
+    names = Name.all.filter(name => file_names.has(name) or rng.below(2) == 0)
+    lines = lines_about(edit rng, names)
+    text = write(edit rng, lines)
+    if lines.find_where(line => line is :record(_, id, _) and id.starts_with("#")) is some(at) {
+      id = words_of(lines[at])[1]
+      expect refusal(text).map(bad_line => "{bad_line}")
+        == "line {at + 1}: the id '{id}' can't begin with '#', which starts a comment"
+    } else {
+      expect_same_graph(text, lines)
+    }
+  }
+}
+
+// A few pieces that mean something on a line, or can't be seen, and any other character.
+fn some_id(edit rng: random.Rng, other: Char) -> Text {
+  pieces: List<Text> = ["#", "->", "o", "cite", "\u{a0}", "\u{200b}", "\u{feff}", "{other}"]
+  List.filled_by(1 + rng.below(3), _ => pick(edit rng, pieces)).join("")
+}
+
+test "any source that loads can be cited and retracted by its id, but not by a comment" (
+  seed: u64,
+  other: Char,
+) {
+  var rng = random.new(seed)
+  for _ in 0..20 {
+    text = "claim story\norigin tip\norigin {some_id(edit rng, other)}\n"
+    graph = records.load(text) catch _ { continue }
+    id = graph.ids(:origin)[1]
+    var cited = copy graph, retracted = copy graph
+    cited.cite("story", id)
+    retracted.mark_retracted(id)
+    for comment in ["", " #", " # tip", " #{id} tip"] {
+      expect records.load("{text}cite story -> {id}{comment}") == cited
+      expect records.load("{text}retract {id}{comment}") == retracted
+    }
+
+    for entry in ["cite story -> tip", "retract tip"] {
+      expect records.load("{text}{entry} # {id}") == records.load("{text}{entry}")
+    }
+  }
+}
+
 test "the order of a file's lines changes no record's origins" (seed: u64) {
   var rng = random.new(seed), lines = valid_lines(edit rng)
   first = records.load(write(edit rng, lines))
   rng.shuffle(edit lines)
   second = records.load(write(edit rng, lines))
-  for name in Name.all {
+  for name in file_names {
     expect first.origins(name.id).sorted() == second.origins(name.id).sorted()
   }
 }
@@ -250,7 +302,7 @@ test "a record's line is pointed out just when one of its arrows points at a sou
       description.add(if rng.below(2) == 0 { "->" } else { pick(edit rng, words) })
     }
 
-    var sources = Name.all.filter(name => name.kind != :claim).map(name => "{name.id}")
+    var sources = file_names.filter(name => name.kind != :claim).map(name => "{name.id}")
     if kind != :claim { sources.push(id) }
     line = "{kind.name} {id} {description}"
     at = rng.below(valid.size + 1)
@@ -276,12 +328,9 @@ test "an arrow in a comment is only text" {
   expect records.load("origin o\n# report r Seen -> o").ids(:report).is_empty()
 }
 
-test "an id that's used twice is pointed out at its second line" (
-  seed: u64,
-  name: Name,
-  kind: Kind,
-) {
+test "an id that's used twice is pointed out at its second line" (seed: u64, kind: Kind) {
   var rng = random.new(seed), lines = valid_lines(edit rng)
+  name = pick(edit rng, file_names)
   lines.insert(rng.below(lines.size + 1), :record(kind, name.id, :empty))
   second = lines.find_last_where(line => line is :record(_, id, _) and id == name.id)
     else panic("it was just inserted")
