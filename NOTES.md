@@ -1,10 +1,7 @@
 # Notes
 
 ## Open questions
-- Should a file refuse an id that begins with `#`? Such a record still loads, but no `cite` line can
-  name it, since a comment starts there. So an older file's `cite c -> memo #1` now cites only memo,
-  with no warning, and its `cite c -> #1` or `cite #1 -> memo` is refused. Refusing the id would
-  point out every such file, and end the exception for `retract` lines below.
+None.
 
 ## Rules that must always hold
 1. One origin counts once, however many reports repeat it and however many routes lead to it.
@@ -28,8 +25,10 @@
 11. The origins under a claim's citations, firsthand ones included, are together just those that
     count for it.
 12. A claim with no origin always shows why: it cites nothing, or it has a dead end.
-13. A source that's only mentioned in a comment is never cited or retracted by it.
+13. A comment never cites or retracts anything, with no exception.
 14. A mistake before a comment is still refused, with its line's number.
+15. Every source in a file that loads can be cited and retracted by its id, with or without a
+    comment after it.
 
 ## Other rules
 - A citation covers a whole report, so a claim gets every origin that its reports lead to. An article
@@ -52,9 +51,6 @@
   order that `origins` gave them just before.
 - In a file, an id can't begin or end with `->`, and a description can't begin with it, since that
   was meant as a citation. For this rule, any Unicode space counts as a space.
-- A `retract` line has no comment if every word after `retract` is a source's id, since the command
-  may have suggested it (rule 9). So if `#1` is a source, `retract tip #1` retracts both, but
-  `retract tip #1 # withdrawn` retracts only tip.
 - Only a space, a tab or a form feed parts a comment from the word before it. After another space,
   such as a no-break one, a `#` is inside a word, since an id can have such a space.
 - Only LF, CR LF and CR end a line. Editors disagree about Unicode's other breaks (VT, FF, NEL,
@@ -64,6 +60,7 @@
   first in a citation or a retraction. An arrow that points at a source ranks as a citation, unless
   it's at an end of the id or the start of the description, which is a mistake in the record.
 - An id that both looks like an earlier one and can't be printed is refused as a look-alike.
+- An id that begins with `#` is a mistake in its record, and ranks after that record's other mistakes.
 - The command prints a description's tabs as spaces. Its other control characters, line separators
   and direction marks print as U+FFFD, so that a record can't reorder a line.
 - An error writes codes such as `<U+200B>` in a file's name and in a mistyped command or option too.

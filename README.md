@@ -71,8 +71,7 @@ On a `cite` or a `retract` line, a comment starts at a word that begins with `#`
 of the line. What's before it must be a whole entry. Comments aren't kept or printed. A `#` inside a
 word starts none, as in `doc:/memo#p2`, and nor does one on a record's line, as in `Invoice #12`.
 
-**Avoid an id that begins with `#`, since a `cite` line takes it for a comment.** So does a `retract`
-line, unless every word after `retract` is a source's id, as in a line that the command suggests.
+So a file refuses a record whose id begins with `#`, cited or not. The library's `add` takes such ids.
 
 ### Explanations
 `explain` takes the claims that you name, in that order, or else every claim in the order added. An
@@ -195,9 +194,8 @@ These hold of the library's calls, for every graph. What the command prints is o
 - If a file loads, the graph has every record's id and kind, and no line has an unknown keyword. That
   it has their descriptions, and no other record, is only tested.
 - The graph's citations and retractions are exactly those that the lines have before any comment.
-  But a `retract` line whose words are all ids of sources has no comment. So if `#1` is a source,
-  `retract tip #1 memo` retracts all three.
-- For both rules, cutting the text into lines and words is only tested.
+- No id in the graph begins with `#`, so none can be taken for a comment.
+- For these rules, cutting the text into lines and words is only tested.
 
 **Every call** in the table above ends, even in a circle, and doesn't panic. That leaves out running
 out of memory, and says nothing of how long a call takes.
@@ -211,8 +209,9 @@ out of memory, and says nothing of how long a call takes.
   entries give as calls, descriptions included, and that a bad line is pointed out by its number.
   That includes a mistake before a comment, an entry behind an unusual line break, and each arrow on
   a record's line that points at a source.
-- On generated ids in a file: that one is refused just when it can't be printed, and that otherwise
-  the line that `retract` suggests loads, and retracts just those sources.
+- On generated ids in a file: that one is refused just when it can't be printed or begins with `#`,
+  and that otherwise the line that `retract` suggests loads, and retracts just those sources. Also
+  that each source that loads can be cited and retracted, with or without a comment.
 - By examples: which `Problem` a refusal gives, all that the command prints, and its exit codes. For
   each source in the demo, what `retract` foretells is compared with what `trace` shows once the
   retraction is in the file.

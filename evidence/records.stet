@@ -22,6 +22,7 @@ pub type Mistake =
   | refused(Problem)
   | hidden_entry(keyword: Text)
   | unprintable_id(Text)
+  | comment_as_id(Text)
 
 // Lines are numbered from 1.
 pub data BadLine { number: Int, mistake: Mistake }
@@ -36,6 +37,7 @@ BadLine is Shown {
       :hidden_entry(keyword) =>
         "'{keyword}' follows an unusual line break: replace that with a newline or a space"
       :unprintable_id(id) => "the id '{id}' has a character that can't be printed"
+      :comment_as_id(id) => "the id '{id}' can't begin with '#', which starts a comment"
     }
 
     "line {@number}: {reason}"
@@ -71,7 +73,7 @@ fn load_lines(lines: [Str]) -> Graph fails BadLine {
   // The records are all added first, so that a line can name one that's further down.
   for index, line in lines {
     invariant every done in lines[..index] { has_record(graph, done) }
-    invariant adds_only_links(graph, Graph.new(), [])
+    invariant adds_only_links(graph, Graph.new(), []) and can_name_all(graph)
 
     at_line(index, () => read_record(edit graph, edit id_sizes, line))
   }
@@ -79,7 +81,7 @@ fn load_lines(lines: [Str]) -> Graph fails BadLine {
   for index, line in lines {
     invariant every each in lines { has_record(graph, each) }
     invariant every done in lines[..index] { has_links(graph, done) }
-    invariant adds_only_links(graph, Graph.new(), lines)
+    invariant adds_only_links(graph, Graph.new(), lines) and can_name_all(graph)
 
     at_line(index, () => read_links(edit graph, id_sizes, line))
   }
@@ -103,6 +105,7 @@ fn at_line(index: Int, read_line: fn() fails Mistake | Problem) fails BadLine {
 fn read_record(edit graph: Graph, edit id_sizes: Set<Int>, line: Str) {
   claim if succeeds { has_record(graph, line) and keeps_records(graph, old graph) }
   claim if succeeds { adds_only_links(graph, old graph, []) }
+  claim if succeeds and can_name_all(old graph) { can_name_all(graph) }
 
   refuse_hidden_entry(line)
   (keyword, rest) = cut_word(line)
@@ -138,10 +141,11 @@ fn read_links(edit graph: Graph, id_sizes: Set<Int>, line: Str) {
   }
 
   claim if succeeds { adds_only_links(graph, old graph, [line]) }
+  claim if succeeds and can_name_all(old graph) { can_name_all(graph) }
 
   (keyword, rest) = cut_word(line)
   if keyword == "cite" { add_citations(edit graph, words_before_comment(rest)) }
-  if keyword == "retract" { add_retractions(edit graph, retracted_ids(graph, rest)) }
+  if keyword == "retract" { add_retractions(edit graph, words_before_comment(rest)) }
   if Kind.from_name(keyword) is not none and points_at_source(graph, id_sizes, rest) {
     fail Mistake.malformed(cite_usage)
   }
@@ -164,6 +168,9 @@ fn add_record(edit graph: Graph, edit id_sizes: Set<Int>, kind: Kind, rest: Str)
   if not looks.is_plain(id) and id.chars.any(c => c.is_unsafe_to_print()) {
     fail Mistake.unprintable_id(id)
   }
+
+  // No line could cite or retract it.
+  if id.starts_with("#") { fail Mistake.comment_as_id(id) }
 }
 
 // There's an arrow at one end of the id, or next to a space in it, such as a no-break space.
@@ -197,15 +204,6 @@ fn words_before_comment(text: Str) -> List<Str> {
   var words = text.words().list()
   if words.find_where(word => word.starts_with("#")) is some(start) { words.truncate(start) }
   words
-}
-
-// A source's id can begin with `#`, and the line that the command suggests for it has to work. So a
-// retraction that has nothing but sources has no comment.
-fn retracted_ids(graph: Graph, rest: Str) -> List<Str> {
-  from rest
-
-  words = rest.words().list()
-  if words.all(word => graph.is_source(word)) { words } else { words_before_comment(rest) }
 }
 
 const cite_usage = "cite ID -> SOURCE..."

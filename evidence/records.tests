@@ -124,25 +124,26 @@ test "a comment starts only where a word does" {
   }
 }
 
-const hash_ids = "claim c\nclaim #c\norigin tip\norigin memo\norigin #1"
-
-fn retracted_by(line: Str) -> List<Text> {
-  graph = load("{line}\n{hash_ids}")
-  graph.ids(:origin).filter(id => graph.get(id)?.is_retracted == true)
-}
-
-test "a retraction that has nothing but sources has no comment" {
-  expect retracted_by("retract #1") == ["#1"]
-  expect retracted_by("retract tip #1") == ["tip", "#1"]
-  expect retracted_by("retract tip #1 memo") == ["tip", "memo", "#1"]
-}
-
-test "on any other line, even an id starts a comment if it begins with #" {
-  for comment in ["#2", "#c", "#memo", "# #1", "#1 stands", "#1 # withdrawn"] {
-    expect retracted_by("retract tip {comment}") == ["tip"]
+test "any word that begins with # starts a comment" {
+  entry = "claim c\norigin tip\norigin memo\n{each("cite c -> tip", "retract tip")}"
+  for comment in ["#1", "#c", "#memo", "# memo", "# #1", "#1 memo", "#1 # withdrawn"] {
+    expect load("{entry} {comment}") == load(entry)
   }
 
-  expect complaint("retract #1 # withdrawn\n{hash_ids}") == "line 1: expected 'retract SOURCE...'"
-  expect complaint("retract zz #1\n{hash_ids}") == "line 1: no record has the id 'zz'"
-  expect load("cite c -> tip #1\n{hash_ids}").origins("c") == ["tip"]
+  expect complaint("retract #1 # withdrawn") == "line 1: expected 'retract SOURCE...'"
+  expect complaint("retract zz #1") == "line 1: no record has the id 'zz'"
+}
+
+test "an id that begins with # is the last of its record's mistakes" {
+  expect complaint("origin #1 -> o") == "line 1: expected 'cite ID -> SOURCE...'"
+  expect load("origin \u{200b}#1\norigin #1") fails BadLine {
+    number: 2,
+    mistake: :refused(:look_alike(_, _)),
+  }
+
+  expect load("origin #1\u{1b}") fails BadLine { number: 1, mistake: :unprintable_id(_) }
+  expect load("retract zz\norigin o\norigin #1 Seen -> o\nbogus") fails BadLine {
+    number: 3,
+    mistake: :comment_as_id("#1"),
+  }
 }

@@ -1,10 +1,10 @@
 import evidence/records
 
-// Either the id can't be printed as it's written, and its line is refused, or the line that's
-// suggested retracts it and the other source that's named, and nothing else.
+// Either the id can't be printed as it's written or begins with #, and its line is refused, or the
+// line that's suggested retracts it and the other source that's named, and nothing else.
 fn expect_suggestion_works(id: Str) {
   text = "origin first\norigin {id}\norigin other\n"
-  if printable([id]) != "{id}\n" {
+  if printable([id]) != "{id}\n" or id.starts_with("#") {
     expect records.load(text) fails records.BadLine { number: 2, .. }
     return
   }
@@ -30,7 +30,7 @@ test "it does so for each character in the blocks that have controls, spaces and
 }
 
 test "it does so wherever it has an id that could be taken for a comment" {
-  ids: List<Text> = ["tip", "memo", "#", "#1"]
+  ids: List<Text> = ["tip", "memo", "no#1", "\u{a0}#"]
   text = ids.map(id => "origin {id}\n").join("")
   var named = List<Text>()
   for at in [each(0..4), each(0..4), each(0..4)] { named.push_unique(ids[at]) }
