@@ -591,3 +591,28 @@ test "an id can have a # after its start, beside a comment that looks like an id
     expect run_command("trace exhibit c") == prints(expected)
   })
 }
+
+const no_newline =
+  "evidence: the file has no newline at its end, so add one before the suggested line\n"
+
+test "retract warns if its line would join the file's last one" with scenarios {
+  records = "claim c\ncite c -> tip\norigin tip A forum post"
+  expected = """
+    Retracting tip affects 1 claim.
+      c loses tip, and is now unsupported
+    The file is unchanged. To make this last, add the line: retract tip
+    """
+
+  with_tool(() => {
+    write_file("open", records)
+    expect run_command("retract open tip")
+      == CommandResult { ..prints(expected), stderr: no_newline }
+    expect run_command("retract open zz") == refuses(1, "no record has the id 'zz'")
+    expect run_command("claims open") == prints("c: 1 independent origin")
+    for command in ["trace", "explain"] { expect run_command("{command} open c").stderr == "" }
+    for ending in ["\n", "\r\n", "\r"] {
+      write_file("ended", "{records}{ending}")
+      expect run_command("retract ended tip") == prints(expected)
+    }
+  })
+}
