@@ -616,3 +616,24 @@ test "retract warns if its line would join the file's last one" with scenarios {
     }
   })
 }
+
+test "however a file ends, doing as retract says retracts just its sources" with scenarios {
+  last = each("", "# note", "claim d", "claim d It fell", "cite c -> tip", "retract old # wrong")
+  ending = each("", " ", "\n", "\r\n", "\r", "\n\t", "\u{b}", "\u{c}", "\u{85}", "\u{2028}")
+  text = "claim c\norigin tip\norigin memo\norigin old\n{last}{ending}"
+
+  // Alone on a line, these are taken for a keyword, so the file is refused.
+  if last == "" and ending is "\u{b}" | "\u{85}" | "\u{2028}" { return }
+  var expected = records.load(text)
+  for source in ["tip", "memo"] { expected.mark_retracted(source) }
+  with_tool(() => {
+    write_file("story", text)
+    told = run_command("retract story tip memo")
+    expect told.exit_code == 0
+    expect told.stderr == if text.ends_with("\n") or text.ends_with("\r") { "" } else { no_newline }
+    newline = if told.stderr == no_newline { "\n" } else { "" }
+    suggestion = told.stdout.cut_text("add the line: ").1 else ""
+    later = records.load("{text}{newline}{suggestion}")
+    for id in ["c", "d", "tip", "memo", "old"] { expect later.get(id) == expected.get(id) }
+  })
+}
