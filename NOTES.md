@@ -19,7 +19,7 @@ None.
    It points at the word after it, and any Unicode space ends that word, so it never points at an
    id that has such a space in it.
 9. The line that `retract` suggests, added to the file as printed, loads and retracts just those
-   sources.
+   sources. If the file needs a newline first, I'm told.
 10. A report is a weak point exactly when retracting it alone would cost the claim an origin, and
     it's shown with just the origins that would be lost.
 11. The origins under a claim's citations, firsthand ones included, are together just those that
@@ -66,6 +66,7 @@ None.
 - An error writes codes such as `<U+200B>` in a file's name and in a mistyped command or option too.
   But there a control character or a direction mark is written as its bytes, such as `\x1b`.
 - If one of several sources can't be retracted, the command prints only that error.
+- The warning of a missing newline comes after the output, and isn't given if the output was lost.
 - An explanation lists origins in the order that `trace` gives for the claim, even under a report
   that would trace them in another. Weak points that cost as many origins and are equally near are
   ordered as origins are.

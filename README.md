@@ -66,6 +66,10 @@ such as a control character or a direction mark. So the line that `retract` sugg
 it's printed, on a line of its own. A description can have them, and the library's `add` takes such
 ids.
 
+If the file ends in neither LF nor CR, a `retract` that succeeds warns on standard error that you
+need a newline before the suggested line. **A line that's already joined to a description or a
+comment can't be noticed,** and retracts nothing.
+
 ### Comments
 On a `cite` or a `retract` line, a comment starts at a word that begins with `#`, and runs to the end
 of the line. What's before it must be a whole entry. Comments aren't kept or printed. A `#` inside a

@@ -33,6 +33,12 @@ pub fn retract(take graph: Graph, sources: [Text]) -> List<Text> {
   lines
 }
 
+// If the file's last line has no end, the suggested line would join it, and could be lost unseen.
+pub fn append_warning(file_text: Str) -> Text? {
+  if file_text.ends_with("\n") or file_text.ends_with("\r") { return none }
+  "the file has no newline at its end, so add one before the suggested line"
+}
+
 fn describe(source: Str, retraction: Retraction) -> List<Text> {
   var lines: List<Text> = [
     "Retracting {source} affects {retraction.affected.size.with_noun("claim", "claims")}.",

@@ -20,14 +20,21 @@ type Sources = List<Text> where it.size > 0
 
 Options is cli.Cli { command as "COMMAND" }
 
+// `lines` are for standard output, and `warning` is for standard error.
+data Answer { lines: List<Text>, warning: Text? = none }
+
 fn load(file: cli.File) -> evidence.Graph { records.load(io.read_text(file.path())) }
 
-fn answer(command: Command) -> List<Text> {
+fn answer(command: Command) -> Answer {
   match command {
-    :claims(file) => answers.claims(load(file))
-    :trace(file, id) => answers.trace(load(file), id)
-    :retract(file, sources) => answers.retract(load(file), sources)
-    :explain(file, ids) => answers.explain(load(file), ids)
+    :claims(file) => Answer { lines: answers.claims(load(file)) }
+    :trace(file, id) => Answer { lines: answers.trace(load(file), id) }
+    :retract(file, sources) => {
+      text = io.read_text(file.path())
+      warning = answers.append_warning(text)
+      Answer { lines: answers.retract(records.load(text), sources), warning }
+    }
+    :explain(file, ids) => Answer { lines: answers.explain(load(file), ids) }
   }
 }
 
@@ -38,7 +45,7 @@ fn report(exit_code: u8, message: Str) -> u8 {
 fn main() -> u8 {
   options = cli.read<Options>("evidence") catch e { return report(2, "{e} (see --help)") }
 
-  lines = answer(options.command) catch e {
+  reply = answer(options.command) catch e {
     return match e {
       records.BadLine(line) => report(1, "{line}")
       evidence.Problem(problem) => report(1, "{problem}")
@@ -46,9 +53,10 @@ fn main() -> u8 {
     }
   }
 
-  io.with_stdout(add => add(answers.printable(lines))) catch e {
+  io.with_stdout(add => add(answers.printable(reply.lines))) catch e {
     return report(3, "the output is incomplete: {e}")
   }
 
+  if reply.warning is some(warning) { io.print_error("evidence: {warning}") }
   0
 }

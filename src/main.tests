@@ -80,7 +80,7 @@ test "a claim's lost origins are all named, nearest first" with scenarios {
   with_tool(() => {
     write_file(
       "two",
-      "claim c\nreport r\nreport s\norigin a\norigin z\ncite c -> r\ncite r -> s z\ncite s -> a",
+      "claim c\nreport r\nreport s\norigin a\norigin z\ncite c -> r\ncite r -> s z\ncite s -> a\n",
     )
     expect run_command("retract two r") == prints(expected)
   })
@@ -621,14 +621,18 @@ test "however a file ends, doing as retract says retracts just its sources" with
   last = each("", "# note", "claim d", "claim d It fell", "cite c -> tip", "retract old # wrong")
   ending = each("", " ", "\n", "\r\n", "\r", "\n\t", "\u{b}", "\u{c}", "\u{85}", "\u{2028}")
   text = "claim c\norigin tip\norigin memo\norigin old\n{last}{ending}"
-
-  // Alone on a line, these are taken for a keyword, so the file is refused.
-  if last == "" and ending is "\u{b}" | "\u{85}" | "\u{2028}" { return }
-  var expected = records.load(text)
-  for source in ["tip", "memo"] { expected.mark_retracted(source) }
   with_tool(() => {
     write_file("story", text)
     told = run_command("retract story tip memo")
+
+    // Outside a comment or a description, these are part of a keyword or an id.
+    if last is "" | "claim d" | "cite c -> tip" and ending is "\u{b}" | "\u{85}" | "\u{2028}" {
+      expect told.exit_code == 1 and told == run_command("claims story")
+      return
+    }
+
+    var expected = records.load(text)
+    for source in ["tip", "memo"] { expected.mark_retracted(source) }
     expect told.exit_code == 0
     expect told.stderr == if text.ends_with("\n") or text.ends_with("\r") { "" } else { no_newline }
     newline = if told.stderr == no_newline { "\n" } else { "" }
