@@ -641,3 +641,17 @@ test "however a file ends, doing as retract says retracts just its sources" with
     for id in ["c", "d", "tip", "memo", "old"] { expect later.get(id) == expected.get(id) }
   })
 }
+
+test "a no-break space doesn't hide a retraction after a line separator" with scenarios {
+  records = "claim c\norigin memo\ncite c -> memo\n# note\u{2028}"
+  reason = "'retract' follows an unusual line break: replace that with a newline or a space"
+  with_tool(() => {
+    for entry in ["\u{a0}retract memo", "retract\u{a0}memo"] {
+      write_file("hidden", "{records}{entry}\n")
+      expect run_command("claims hidden") == refuses(1, "line 4: {reason}")
+    }
+
+    write_file("prose", "{records}\u{a0}retracted memo\n")
+    expect run_command("claims prose") == prints("c: 1 independent origin")
+  })
+}
