@@ -358,6 +358,32 @@ test "an entry that only some editors show on a line of its own is pointed out" 
   }
 }
 
+// Every character with the property White_Space, but for CR and LF.
+fn spaces_in_a_line() -> List<Char> {
+  var found = List<Char>()
+  for code in 0..0x110000 {
+    if Char.of(u32(code)) is some(c) and c.is_space() and c is not '\r' | '\n' { found.push(c) }
+  }
+
+  found
+}
+
+test "a keyword after an unusual break is pointed out, whatever spaces are around it" {
+  start = "{each("# note", "origin p Seen", "retract o # note")}{each(odd_breaks)}"
+  gaps: List<Text> = [""] + spaces_in_a_line().map(c => "{c}")
+  for keyword in ["claim", "report", "origin", "cite", "retract"] {
+    for left in gaps {
+      for right in gaps {
+        text = "origin o\n{start}{left}{left}{keyword}"
+        expect refusal("{text}{right}") == BadLine { number: 2, mistake: :hidden_entry(keyword) }
+
+        // With no space after it, the keyword is only the start of another word.
+        expect refusal("{text}{right}o") == if right == "" { none } else { refusal(text) }
+      }
+    }
+  }
+}
+
 test "a pasted line break that hides no entry stays in its description or comment" {
   pasted = "The Herald,{each(odd_breaks)}{each("3 March", "reported late", "# retract o")}"
   expect records.load("# {pasted}\norigin o {pasted}").get("o")?.description == pasted
