@@ -55,7 +55,8 @@ None.
   such as a no-break one, a `#` is inside a word, since an id can have such a space.
 - Only LF, CR LF and CR end a line. Editors disagree about Unicode's other breaks (VT, FF, NEL,
   U+2028 and U+2029), so a line is refused if a keyword follows one of those in the middle of it.
-  Before any other word, even a mistyped keyword, the break is part of the description or comment.
+  Any Unicode space around that keyword counts as a space. Before any other word, even a mistyped
+  keyword, the break is part of the description or comment.
 - Of several mistakes in a file, one is pointed out: the first in a keyword or a record, or else the
   first in a citation or a retraction. An arrow that points at a source ranks as a citation, unless
   it's at an end of the id or the start of the description, which is a mistake in the record.

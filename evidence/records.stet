@@ -121,8 +121,7 @@ fn read_record(edit graph: Graph, edit id_sizes: Set<Int>, line: Str) {
 // description in others. If it reads as an entry, either guess could change the answers unseen.
 fn refuse_hidden_entry(line: Str) fails Mistake {
   for part in unicode.split_where(line.trim(), is_odd_break)[1..] {
-    (word, _) = cut_word(part)
-    if is_keyword(word) { fail :hidden_entry(word) }
+    if unicode.words(part).first() is some(word) and is_keyword(word) { fail :hidden_entry(word) }
   }
 }
 
