@@ -187,7 +187,7 @@ test "each failure has a message and an exit code" with scenarios {
     expect run_command("trace bridge x") == refuses(1, "no record has the id 'x'")
     expect run_command("claims missing") == refuses(2, "\"missing\": no such file or folder")
     write_file("latin1", concat(["claim caf", [0xe9]]))
-    expect run_command("claims latin1") == refuses(2, "\"latin1\": it isn't UTF-8 text")
+    expect run_command("claims latin1") == refuses(2, "\"latin1\": line 1 isn't UTF-8 text")
     expect run_command("retract bridge tip tip") == refuses(1, "'tip' has already been retracted")
     expect run_command("retract bridge").exit_code == 2
     expect run_command("trace bridge").exit_code == 2
@@ -653,5 +653,18 @@ test "a no-break space doesn't hide a retraction after a line separator" with sc
 
     write_file("prose", "{records}\u{a0}retracted memo\n")
     expect run_command("claims prose") == prints("c: 1 independent origin")
+  })
+}
+
+test "the first byte that isn't UTF-8 is pointed out, before any other mistake" with scenarios {
+  with_tool(() => {
+    write_file("pasted", concat([
+      "claim c\r\noops\rorigin o caf",
+      [0xe9],
+      "\norigin p ",
+      [0xff],
+      "\n",
+    ]))
+    expect run_command("claims pasted") == refuses(2, "\"pasted\": line 3 isn't UTF-8 text")
   })
 }
