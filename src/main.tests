@@ -668,3 +668,40 @@ test "the first byte that isn't UTF-8 is pointed out, before any other mistake" 
     expect run_command("claims pasted") == refuses(2, "\"pasted\": line 3 isn't UTF-8 text")
   })
 }
+
+// Bytes that aren't UTF-8, whatever text is around them.
+table Invalid  | bytes: List<u8> {
+  latin1       | [0xe9]
+  never_used   | [0xff]
+  no_start     | [0x80]
+  cut_short    | [0xf0, 0x9f, 0x93]
+  long_newline | [0xc0, 0x8a]
+  surrogate    | [0xed, 0xa0, 0x80]
+}
+
+// Any run of these loads, and only some of them end a line.
+table Filler | text: Str {
+  lf         | "\n"
+  cr         | "\r"
+  cr_lf      | "\r\n"
+  comment    | "# é\u{fffd}\u{1f4f0}"
+  odd_breaks | "#\u{b}\u{c}\u{85}\u{2028}\u{2029}"
+}
+
+test "a bad byte gets the number that any other mistake on its line would" (
+  above: List<Filler>,
+  invalid: Invalid,
+  below: List<Filler>,
+) with scenarios {
+  start = above.map(filler => filler.text).join("")
+  rest = below.map(filler => filler.text).join("")
+  line_start = (start.bytes.find_last_where(byte => byte is '\n' | '\r') else -1) + 1
+  with_tool(() => {
+    write_file("bad", "{start[..line_start]}retract")
+    place = run_command("claims bad").stderr.split(':').get(1) else ""
+    write_file("bad", concat([start, invalid.bytes, rest, invalid.bytes]))
+    for command in ["claims bad", "trace bad c", "retract bad o", "explain bad"] {
+      expect run_command(command) == refuses(2, "\"bad\":{place} isn't UTF-8 text")
+    }
+  })
+}
