@@ -51,7 +51,8 @@ Where an error quotes an id or a word, a character that can't be seen is written
 the plain one.
 
 The file is UTF-8, with one entry on each line, in any order. An id is any word, such as a URL, and
-the description after it is optional. Read `->` as "cites".
+the description after it is optional. Read `->` as "cites". A byte that isn't UTF-8 makes the file
+unreadable, and the error gives the first such byte's line.
 
     # A comment has a line to itself, or ends a citation or a retraction.
     claim   cracks  The bridge has cracks
@@ -144,6 +145,7 @@ the evidence/ folder here.
 | `mark_retracted(source)` | Retracts it without working out those lists. |
 | `get(id)`, `ids(kind)` | Read records back. |
 | `records.load(text)` | Builds a graph from a file's text. It's in the module `evidence/records`. |
+| `records.line_number_after(start)` | Says which line a file has got to after this much of its text. |
 
 A call that's refused fails with a `Problem`, or for `load` a `BadLine`. The graph lives in memory.
 To ask "what if", retract from a copy of it.

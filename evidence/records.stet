@@ -50,10 +50,20 @@ pub fn load(text: Str) -> Graph fails BadLine {
   claim terminates
   claim never panics
 
-  // A lone CR ends a line too, or it would hide the next record in a comment or a description.
-  normalized = text.replace("\r\n", "\n").replace("\r", "\n")
+  normalized = with_lf_endings(text)
   load_lines(normalized.lines())
 }
+
+// Returns the number that a `BadLine` would have for whatever follows this start of a file.
+pub fn line_number_after(start: Str) -> Int {
+  claim terminates
+  claim never panics
+
+  with_lf_endings(start).count("\n") + 1
+}
+
+// A lone CR ends a line too, or it would hide the next record in a comment or a description.
+fn with_lf_endings(text: Str) -> Text { text.replace("\r\n", "\n").replace("\r", "\n") }
 
 fn load_lines(lines: [Str]) -> Graph fails BadLine {
   // No line is skipped: the graph has every record, citation and retraction that's on one.

@@ -23,14 +23,26 @@ Options is cli.Cli { command as "COMMAND" }
 // `lines` are for standard output, and `warning` is for standard error.
 data Answer { lines: List<Text>, warning: Text? = none }
 
-fn load(file: cli.File) -> evidence.Graph { records.load(io.read_text(file.path())) }
+data NotUtf8 { file_name: Text, line_number: Int }
+
+fn read_text(file: cli.File) -> Text {
+  contents = io.read(file.path())
+  if contents.find_invalid_utf8() is some(at) {
+    line_number = records.line_number_after(contents[..at].utf8_lossy())
+    fail NotUtf8 { file_name: file.text(), line_number }
+  }
+
+  contents.into_text() else panic("no byte is invalid")
+}
+
+fn load(file: cli.File) -> evidence.Graph { records.load(read_text(file)) }
 
 fn answer(command: Command) -> Answer {
   match command {
     :claims(file) => Answer { lines: answers.claims(load(file)) }
     :trace(file, id) => Answer { lines: answers.trace(load(file), id) }
     :retract(file, sources) => {
-      text = io.read_text(file.path())
+      text = read_text(file)
       warning = answers.append_warning(text)
       Answer { lines: answers.retract(records.load(text), sources), warning }
     }
@@ -49,6 +61,8 @@ fn main() -> u8 {
     return match e {
       records.BadLine(line) => report(1, "{line}")
       evidence.Problem(problem) => report(1, "{problem}")
+      NotUtf8(bad) =>
+        report(2, "{quoted_line(bad.file_name)}: line {bad.line_number} isn't UTF-8 text")
       io.Error(error) => report(2, "{error}")
     }
   }
