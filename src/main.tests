@@ -705,3 +705,39 @@ test "a bad byte gets the number that any other mistake on its line would" (
     }
   })
 }
+
+test "each of several retractions starts from what the earlier ones left" with scenarios {
+  expected = """
+    Retracting a affects 1 claim.
+      d loses x, y, and is now unsupported
+      c led to a, but loses no origin
+    Retracting b affects 1 claim.
+      c loses y, x, and has 1 independent origin left
+    Retracting e affects 0 claims.
+    Retracting z affects 1 claim.
+      c loses z, and is now unsupported
+    The file is unchanged. To make this last, add the line: retract a b e z
+    """
+
+  records = """
+    claim c
+    claim d
+    report a
+    report b
+    report e
+    origin x
+    origin y
+    origin z
+    cite c -> a b z
+    cite d -> a
+    cite a -> x e
+    cite b -> e y
+    cite e -> x b
+    """
+
+  with_tool(() => {
+    write_file("story", "{records}\n")
+    expect run_command("retract story a b e z") == prints(expected)
+    expect run_command("retract story a b a zz") == refuses(1, "'a' has already been retracted")
+  })
+}
