@@ -1,3 +1,4 @@
+import random
 import evidence/records
 
 // Either the id can't be printed as it's written or begins with #, and its line is refused, or the
@@ -38,4 +39,42 @@ test "it does so wherever it has an id that could be taken for a comment" {
   output = printable(retract(records.load(text), named))
   graph = records.load("{text}{output.cut_text("add the line: ").1 else ""}")
   for id in ids { expect graph.get(id)?.is_retracted == named.has(id) }
+}
+
+// The lines about each source, or else the error, when they're retracted in one command.
+fn told_at_once(graph: Graph, sources: [Text]) -> List<Text> {
+  var lines = retract(graph, sources) catch problem { return ["{problem}"] }
+  _ = lines.pop()
+  lines
+}
+
+fn told_in_turn(take graph: Graph, sources: [Text]) -> List<Text> {
+  var lines = List<Text>()
+  for source in sources {
+    retraction = graph.retract(source) catch problem { return ["{problem}"] }
+    lines.append(describe(source, retraction))
+  }
+
+  lines
+}
+
+test "several sources in one command tell what they would one after another" (seed: u64) {
+  var rng = random.new(seed), graph = Graph.new()
+  for n in 0..50 {
+    graph.add(if n < 5 { :claim } else if n < 35 { :report } else { :origin }, "n{n}")
+  }
+
+  for _ in 0..40 + rng.below(100) { graph.cite("n{rng.below(35)}", "n{5 + rng.below(45)}") }
+  graph.mark_retracted("n5")
+
+  var sources = List.filled_by(44, n => "n{6 + n}")
+  rng.shuffle(edit sources)
+  sources.truncate(1 + rng.below(44))
+  expect told_at_once(graph, sources) == told_in_turn(graph, sources)
+
+  // Each of these may be a claim, unknown, retracted or named twice.
+  for _ in 0..3 {
+    sources.insert(rng.below(sources.size + 1), "n{rng.below(55)}")
+    expect told_at_once(graph, sources) == told_in_turn(graph, sources)
+  }
 }
