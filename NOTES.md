@@ -29,6 +29,8 @@ None.
 14. A mistake before a comment is still refused, with its line's number.
 15. Every source in a file that loads can be cited and retracted by its id, with or without a
     comment after it.
+16. Retracting several sources in one command tells me just what retracting them one after another
+    would.
 
 ## Other rules
 - A citation covers a whole report, so a claim gets every origin that its reports lead to. An article
@@ -66,7 +68,10 @@ None.
   and direction marks print as U+FFFD, so that a record can't reorder a line.
 - An error writes codes such as `<U+200B>` in a file's name and in a mistyped command or option too.
   But there a control character or a direction mark is written as its bytes, such as `\x1b`.
-- If one of several sources can't be retracted, the command prints only that error.
+- If one of several sources can't be retracted, the command prints only the error for the first such
+  source, and the library's `retract_each` retracts none of them.
+- However many sources are named, `retract` takes at most a few times as long as `claims` on the same
+  file, plus its printing.
 - The warning of a missing newline comes after the output, and isn't given if the output was lost.
 - An explanation lists origins in the order that `trace` gives for the claim, even under a report
   that would trace them in another. Weak points that cost as many origins and are equally near are

@@ -142,7 +142,8 @@ the evidence/ folder here.
 | `trails(id)` | Gives a shortest standing trail to each of them. |
 | `explain(claim)` | Gives a claim's `origins`, `citations`, `weak_points` and `dead_ends`, as data. |
 | `retract(source)` | Retracts it, and lists the claims that lost origins (`affected`), and those that led to it but lost none (`unharmed`). |
-| `mark_retracted(source)` | Retracts it without working out those lists. |
+| `retract_each(sources)` | Retracts them in turn, and gives what `retract` would for each, with one search for each claim in all. If one is refused, it retracts none. |
+| `mark_retracted(source)` | Retracts a source without working out those lists. |
 | `get(id)`, `ids(kind)` | Read records back. |
 | `records.load(text)` | Builds a graph from a file's text. It's in the module `evidence/records`. |
 | `records.line_number_after(start)` | Says which line a file has got to after this much of its text. |

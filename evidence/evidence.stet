@@ -400,6 +400,28 @@ pub fn Graph.retract(edit self, source: Str) -> Retraction fails Problem {
   Retraction { affected, unharmed }
 }
 
+// Retracts the sources one after another, and returns what `retract` would for each. It takes one
+// pass over the records, and one search for each claim that led to any of the sources. If `retract`
+// would refuse one, this fails as the first such call would, and retracts none.
+pub fn Graph.retract_each(edit self, sources: [Text]) -> List<Retraction> fails Problem {
+  var nodes = Set<Size>()
+  for source in sources {
+    node = @source_number(source)
+    if @network.is_retracted[node] or not nodes.add(node) { fail :already_retracted(source) }
+  }
+
+  var retractions = List<Retraction>()
+  impacts = @network.retract_each(nodes.keys())
+  for each_turn in take impacts { retractions.push(@retraction(each_turn)) }
+  retractions
+}
+
+fn Graph.retraction(self, impacts: [network.Impact]) -> Retraction {
+  affected = impacts.filter(impact => not impact.lost.is_empty()).map(impact => @loss(impact))
+  unharmed = impacts.filter(impact => impact.lost.is_empty()).map(impact => @id(impact.claim_node))
+  Retraction { affected, unharmed }
+}
+
 // Retracts a source, if it's still standing, without working out which claims that affects. It
 // takes constant time, so it suits loading retractions that are already known.
 pub fn Graph.mark_retracted(edit self, source: Str) fails Problem {

@@ -57,6 +57,9 @@ test "a mistake is refused, and changes nothing" {
   expect graph.trails("x") fails :unknown_id("x")
   expect graph.retract("x") fails :unknown_id("x")
   expect graph.retract("cracks") fails :not_a_source("cracks")
+  expect graph.retract_each(["a", "x", "cracks"]) fails :unknown_id("x")
+  expect graph.retract_each(["a", "cracks", "a"]) fails :not_a_source("cracks")
+  expect graph.retract_each(["a", "b", "a", "x"]) fails :already_retracted("a")
   expect graph.mark_retracted("cracks") fails :not_a_source("cracks")
   expect graph == rumor()
 }

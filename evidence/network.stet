@@ -5,6 +5,7 @@
 
 part proofs/network
 
+import ./rewind { Rewind, Schedule }
 import ./walk
 
 // A claim is a statement to check, an origin is firsthand, and a report passes on what it cites.
@@ -239,6 +240,60 @@ pub fn Network.retract(edit self, source: Size) -> List<Impact> {
   }
 
   impacts
+}
+
+// Retracts the sources in turn, and returns what `retract` would for each. A claim is searched just
+// once, when the first source that it leads to goes, and that search covers the later ones too.
+pub fn Network.retract_each(edit self, sources: [Size]) -> List<List<Impact>> {
+  // With no later turns to cover, a plain search is a little quicker.
+  if sources is [only] { return [@retract(only)] }
+
+  schedule = Schedule.new(@is_retracted, sources)
+  var impacts = List.filled(sources.size, List<Impact>()), is_met = copy @is_retracted
+  for turn, source in sources {
+    met = walk.search(@cited_by, is_met, source).nodes
+    walk.set_each(edit is_met, met, true)
+    claims = met.filter(node => @kinds[node] == :claim)
+
+    // What's behind the source is searched once for all these claims, and not by each of them.
+    at_risk = if claims.is_empty() { [] } else { @origins(source) }
+    @mark_retracted(source)
+    for claim_node in claims {
+      @add_impacts(edit impacts, schedule, turn, claim_node, at_risk)
+    }
+
+    impacts[turn].sort_by(impact => impact.claim_node)
+  }
+
+  impacts
+}
+
+// Adds a claim's impact to each turn whose source it leads to. The first of those is `first`, whose
+// source had the origins `at_risk`.
+fn Network.add_impacts(
+  self,
+  edit impacts: [List<Impact>],
+  schedule: Schedule,
+  first: Size,
+  claim_node: Size,
+  at_risk: [Size],
+) {
+  var rewind = Rewind.new(@cites, schedule, claim_node, earliest: first + 1)
+  var standing = Set.of(@origins_among(rewind.nodes)), known = rewind.nodes.size
+  while rewind.step(@cites, schedule) {
+    lost = @origins_among(rewind.nodes[known..])
+    standing_count = standing.size
+    standing.extend(lost)
+    known = rewind.nodes.size
+    impacts[rewind.turn].push(Impact { claim_node, lost, standing_count })
+  }
+
+  lost = at_risk.filter(origin => not standing.has(origin))
+  impacts[first].push(Impact { claim_node, lost, standing_count: standing.size })
+}
+
+fn Network.origins_among(self, nodes: [Size]) -> List<Size> {
+  nodes.filter(node => @kinds[node] == :origin)
 }
 
 // The impact lists just the origins that its claim had earlier and doesn't have later, each once,

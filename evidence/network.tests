@@ -41,3 +41,19 @@ test "a retraction doesn't reach through an earlier one" {
   network.mark_retracted(1)
   expect network.retract(1).is_empty() and network.retract(2).is_empty()
 }
+
+test "a claim that's searched for an early source is listed in order for a later one" {
+  var network = network_of(
+    [:claim, :claim, :report, :report, :origin, :origin],
+    [(0, 3), (1, 2), (1, 3), (2, 4), (3, 5), (3, 4)],
+  )
+  expect network.retract_each([2, 3, 4]) == [
+    [Impact { claim_node: 1, lost: [], standing_count: 2 }],
+    [
+      Impact { claim_node: 0, lost: [5, 4], standing_count: 0 },
+      Impact { claim_node: 1, lost: [5, 4], standing_count: 0 },
+    ],
+    [],
+  ]
+  expect network.is_retracted == [false, false, true, true, true, false]
+}

@@ -24,10 +24,8 @@ pub fn trace(graph: Graph, id: Str) -> List<Text> {
 // Retracts the sources one after another, and says what each does to the claims.
 pub fn retract(take graph: Graph, sources: [Text]) -> List<Text> {
   var lines = List<Text>()
-  for source in sources {
-    retraction = graph.retract(source)
-    lines.append(describe(source, retraction))
-  }
+  retractions = graph.retract_each(sources)
+  for turn, retraction in take retractions { lines.append(describe(sources[turn], retraction)) }
 
   lines.push("The file is unchanged. To make this last, add the line: retract {sources.join(" ")}")
   lines

@@ -18,7 +18,7 @@ table Name | kind: Kind {
   o3       | :origin
 }
 
-type Step = cite(Name, Name) | retract(Name) | mark_retracted(Name)
+type Step = cite(Name, Name) | retract(Name) | retract_each(List<Name>) | mark_retracted(Name)
 
 // Each list is in the order that its items were first recorded.
 data Model {
@@ -169,6 +169,7 @@ fn add_records(edit graph: Graph, edit model: Model, step: Step) {
   names: List<Name> = match step {
     :cite(from, to) => [to, from]
     :retract(source) | :mark_retracted(source) => [source]
+    :retract_each(sources) => sources
   }
 
   for name in names {
@@ -195,6 +196,7 @@ fn take_step(edit graph: Graph, edit model: Model, step: Step) {
     } else {
       expect graph.retract(source.name) == model.retract(source)
     }
+    :retract_each(sources) => retract_each(edit graph, edit model, sources)
     :mark_retracted(source) => if source.kind == :claim {
       expect graph.mark_retracted(source.name) fails :not_a_source(_)
     } else {
@@ -202,6 +204,28 @@ fn take_step(edit graph: Graph, edit model: Model, step: Step) {
       model.retracted.push(source)
     }
   }
+}
+
+// The model retracts them one by one, and forgets them all if one is refused.
+fn retract_each(edit graph: Graph, edit model: Model, sources: [Name]) {
+  ids = sources.map(source => "{source.name}")
+  var later = copy model, retractions = List<Retraction>()
+  for source in sources {
+    if source.kind == :claim {
+      expect graph.retract_each(ids) fails :not_a_source(_)
+      return
+    }
+
+    if later.retracted.has(source) {
+      expect graph.retract_each(ids) fails :already_retracted(_)
+      return
+    }
+
+    retractions.push(later.retract(source))
+  }
+
+  expect graph.retract_each(ids) == retractions
+  model = later
 }
 
 fn named(id: Str) -> Name {
@@ -257,7 +281,7 @@ fn expect_same_answers(steps: [Step]) {
 test "any calls give the model's answers" (steps: List<Step>) { expect_same_answers(steps) }
 
 // Generated steps tend to retract early, so these build a tangle first and then take it all apart.
-test "retracting a tangle source by source gives the model's answers" {
+test "retracting a tangle, source by source or many at once, gives the model's answers" {
   for seed in 0..200 {
     var rng = random.new(u64(seed)), steps = List<Step>(), sources = copy Name.all[3..]
     for _ in 0..6 + rng.below(24) {
@@ -266,5 +290,8 @@ test "retracting a tangle source by source gives the model's answers" {
 
     rng.shuffle(edit sources)
     expect_same_answers(steps + sources.map(source => Step.retract(source)))
+
+    split = rng.below(sources.size)
+    expect_same_answers(steps + [:retract_each(sources[..split]), :retract_each(sources[split..])])
   }
 }
