@@ -3,9 +3,9 @@
 // Support is never stored. It's worked out from the citations each time that it's asked for, so
 // there's no stale count for a circle of reports to keep alive.
 
-part proofs/network
+part proofs/network, proofs/turns
 
-import ./rewind { Rewind, Schedule }
+import ./rewind { Rewind, Schedule, is_reach }
 import ./walk
 
 // A claim is a statement to check, an origin is firsthand, and a report passes on what it cites.
@@ -242,27 +242,101 @@ pub fn Network.retract(edit self, source: Size) -> List<Impact> {
   impacts
 }
 
-// Retracts the sources in turn, and returns what `retract` would for each. A claim is searched just
-// once, when the first source that it leads to goes, and that search covers the later ones too.
+// Retracts the sources in turn, and returns what `retract` would for each.
 pub fn Network.retract_each(edit self, sources: [Size]) -> List<List<Impact>> {
+  proved require walk.has_no_repeats(sources) and @respects_kinds()
+  proved require every source in sources {
+    walk.is_open(@is_retracted, source) and not @is_kind(source, :claim)
+  }
+
+  claim identical(self, (old self).without(sources))
+  claim result.size == sources.size and every turn, source in sources {
+    are_impacts(
+      result[turn],
+      source,
+      (old self).without(sources[..turn]),
+      (old self).without(sources[..turn + 1]),
+    )
+  }
+
   // With no later turns to cover, a plain search is a little quicker.
-  if sources is [only] { return [@retract(only)] }
+  if sources is [only] {
+    prove identical(@without(sources[..0]), self)
+    prove @without(sources).is_retracted == @is_retracted.with_item_at(only, true)
+    return [@retract(only)]
+  }
 
   schedule = Schedule.new(@is_retracted, sources)
-  var impacts = List.filled(sources.size, List<Impact>()), is_met = copy @is_retracted
-  for turn, source in sources {
-    met = walk.search(@cited_by, is_met, source).nodes
-    walk.set_each(edit is_met, met, true)
-    claims = met.filter(node => @kinds[node] == :claim)
+  impacts = @foresee(schedule)
+  prove every turn in 0..=sources.size {
+    identical(@without(sources[..turn]), @at(schedule, turn))
+  } by {
+    schedule_retracts(self, schedule, turn)
+  }
 
-    // What's behind the source is searched once for all these claims, and not by each of them.
-    at_risk = if claims.is_empty() { [] } else { @origins(source) }
-    @mark_retracted(source)
-    for claim_node in claims {
-      @add_impacts(edit impacts, schedule, turn, claim_node, at_risk)
+  walk.set_each(edit @is_retracted, sources, true)
+  prove @is_retracted == (old self).without(sources).is_retracted
+  impacts
+}
+
+// Works out each turn's impacts. A claim is searched just once, at the first turn whose source it
+// leads to, and that search covers the later turns too.
+fn Network.foresee(self, schedule: Schedule) -> List<List<Impact>> {
+  proved require @can_follow(schedule)
+  claim result.size == schedule.order.size and every turn, source in schedule.order {
+    are_impacts(result[turn], source, @at(schedule, turn), @at(schedule, turn + 1))
+  }
+
+  var impacts = List.filled(schedule.order.size, List<Impact>())
+  var is_retracted = copy @is_retracted, is_met = copy @is_retracted
+  spec var searched: [Size] = []
+  for turn, source in schedule.order {
+    invariant is_retracted == schedule.blocked(turn) and @has_met(is_met, schedule, turn)
+    invariant every node: Size {
+      searched.has(node) == (@is_kind(node, :claim) and is_met[node])
     }
 
+    invariant @lists_all(impacts, schedule, searched)
+
+    met = walk.search(@cited_by, is_met, source).nodes
+    spec met_earlier = is_met
+    spec searched_earlier = searched
+    walk.set_each(edit is_met, met, true)
+    proof meets_in_turn(self, met_earlier, is_met, met, schedule, turn)
+    claims = met.filter(node => @kinds[node] == :claim)
+    prove walk.has_no_repeats(claims)
+    prove every node in claims { not searched.has(node) }
+
+    // What's behind the source is searched once for all these claims, and not by each of them.
+    if not claims.is_empty() {
+      at_risk = @origins_among(walk.search(@cites, is_retracted, source).nodes)
+      for done, claim_node in claims {
+        invariant searched == searched_earlier + claims[..done]
+        invariant @lists_all(impacts, schedule, searched)
+
+        spec before = impacts
+        prove not searched.has(claim_node)
+        @add_impacts(edit impacts, schedule, turn, claim_node, at_risk)
+        proof one_more_claim(self, before, impacts, schedule, searched, claim_node)
+        spec searched = searched + [claim_node]
+      }
+    }
+
+    is_retracted[source] = true
+  }
+
+  proof all_are_searched(self, is_met, schedule, searched)
+  spec unsorted = impacts
+  for turn in 0..impacts.size {
+    invariant impacts.size == unsorted.size
+    invariant every later in turn..impacts.size { identical(impacts[later], unsorted[later]) }
+    invariant every done in 0..turn {
+      are_impacts(impacts[done], schedule.order[done], @at(schedule, done), @at(schedule, done + 1))
+    }
+
+    prove @lists(impacts[turn], schedule, turn, searched)
     impacts[turn].sort_by(impact => impact.claim_node)
+    proof sorted_are_impacts(self, unsorted[turn], impacts[turn], schedule, turn, searched)
   }
 
   impacts
@@ -278,22 +352,93 @@ fn Network.add_impacts(
   claim_node: Size,
   at_risk: [Size],
 ) {
+  proved require @can_follow(schedule) and impacts.size == schedule.order.size
+  proved require @is_kind(claim_node, :claim) and @is_first(schedule, first, claim_node)
+  proved require @are_origins(at_risk, schedule, first, schedule.order[first])
+  claim every turn in 0..impacts.size {
+    @adds(impacts[turn], (old impacts)[turn], schedule, turn, claim_node)
+  }
+
   var rewind = Rewind.new(@cites, schedule, claim_node, earliest: first + 1)
-  var standing = Set.of(@origins_among(rewind.nodes)), known = rewind.nodes.size
-  while rewind.step(@cites, schedule) {
-    lost = @origins_among(rewind.nodes[known..])
-    standing_count = standing.size
-    standing.extend(lost)
+  var standing = Set.of(@origins_among(rewind.nodes))
+  loop {
+    invariant rewind.is_from(@cites, schedule, claim_node) and rewind.earliest == first + 1
+    invariant first < rewind.turn <= impacts.size and rewind.nodes.size > 0
+    invariant rewind.nodes[0] == claim_node
+    invariant every node: Size {
+      standing.has(node) == (@is_kind(node, :origin) and rewind.nodes.has(node))
+    }
+
+    invariant every turn in 0..rewind.turn { identical(impacts[turn], (old impacts)[turn]) }
+    invariant every turn in rewind.turn..impacts.size {
+      @adds(impacts[turn], (old impacts)[turn], schedule, turn, claim_node)
+    }
+
+    decreases rewind.turn
+
     known = rewind.nodes.size
-    impacts[rewind.turn].push(Impact { claim_node, lost, standing_count })
+    spec kept = rewind.nodes
+    if not rewind.step(@cites, schedule) { break }
+    lost = @origins_among(rewind.nodes[known..])
+    impact = Impact { claim_node, lost, standing_count: standing.size }
+    prove rewind.nodes == kept + rewind.nodes[known..]
+    prove @are_origins(standing.keys(), schedule, rewind.turn + 1, claim_node)
+    proof step_is_exact(
+      self,
+      schedule,
+      rewind.turn,
+      kept,
+      rewind.nodes[known..],
+      standing.keys(),
+      impact,
+    )
+    standing.extend(lost)
+    impacts[rewind.turn].push(impact)
   }
 
   lost = at_risk.filter(origin => not standing.has(origin))
-  impacts[first].push(Impact { claim_node, lost, standing_count: standing.size })
+  impact = Impact { claim_node, lost, standing_count: standing.size }
+  prove @are_origins(standing.keys(), schedule, first + 1, claim_node)
+  prove walk.has_no_repeats(impact.lost)
+  proof first_is_exact(self, schedule, first, at_risk, standing.keys(), impact)
+  impacts[first].push(impact)
 }
 
 fn Network.origins_among(self, nodes: [Size]) -> List<Size> {
+  proved require every node in nodes { node < @kinds.size }
+  claim every node: Size {
+    result.has(node) == (@is_kind(node, :origin) and nodes.has(node))
+  }
+
+  claim if walk.has_no_repeats(nodes) { walk.has_no_repeats(result) }
+
   nodes.filter(node => @kinds[node] == :origin)
+}
+
+// The network as it would be with these sources retracted too. A claim is never retracted.
+pub spec fn Network.without(self, sources: [Size]) -> Network {
+  claim result.kinds == @kinds and result.cites == @cites
+  claim every node in 0..@kinds.size {
+    result.is_retracted[node]
+      == (@is_retracted[node] or (@kinds[node] != :claim and sources.has(node)))
+  }
+
+  is_retracted = range_list(0, @kinds.size).map(
+    node => not walk.is_open(@is_retracted, node)
+      or (0 <= node < @kinds.size and @kinds[node] != :claim and sources.has(node))
+  )
+  Network { ..self, is_retracted }
+}
+
+// There's an exact impact for just the claims that led to the source, in their own order.
+pub spec fn are_impacts(impacts: [Impact], source: Size, earlier: Network, later: Network) -> Bool {
+  are_ascending(impacts.map(impact => impact.claim_node))
+    and (every impact in impacts { is_exact(impact, earlier, later) })
+    and every node: Size {
+      impacts.any(impact => impact.claim_node == node)
+        == (earlier.is_kind(node, :claim)
+          and walk.leads(earlier.cites, earlier.is_retracted, node, source))
+    }
 }
 
 // The impact lists just the origins that its claim had earlier and doesn't have later, each once,

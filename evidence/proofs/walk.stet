@@ -185,6 +185,22 @@ pub proof fn blocking_adds_nothing(
   }
 }
 
+// A trail is still there if some nodes are opened.
+pub proof fn fewer_blocked(links: [List<Size>], more: [Bool], fewer: [Bool], from: Size, to: Size) {
+  require leads(links, more, from, to)
+  require every node: Size {
+    if is_open(more, node) { is_open(fewer, node) }
+  }
+
+  claim leads(links, fewer, from, to)
+
+  prove every route: Route {
+    if is_trail(links, more, route.nodes, from, to) { leads(links, fewer, from, to) }
+  } by {
+    trail_leads(links, fewer, route, from, to)
+  }
+}
+
 pub proof fn ends_are_open(links: [List<Size>], is_blocked: [Bool], from: Size, to: Size) {
   require leads(links, is_blocked, from, to)
   claim is_open(is_blocked, from) and is_open(is_blocked, to)
