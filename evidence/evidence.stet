@@ -309,117 +309,85 @@ pub fn Graph.retract(edit self, source: Str) -> Retraction fails Problem {
     losses_were_foretold(self, old self, source)
   }
 
-  // A claim is listed as affected, with an origin, exactly when it has lost that origin.
-  claim if succeeds {
-    every id: Text {
-      every origin: Text {
-        result.affected.any(loss => loss.claim_id == id and loss.lost.has(origin))
-          == (@is_kind(id, :claim)
-            and (old self).supports(origin, id)
-            and not @supports(origin, id))
-      }
-    }
-  }
-
-  claim if succeeds {
-    every loss in result.affected { not loss.lost.is_empty() and are_distinct(loss.lost) }
-  }
-
-  // Its count is of the origins that are left, which is what `origins` now lists.
-  claim if succeeds {
-    every loss in result.affected { loss.standing_count == @origin_count(loss.claim_id) }
-  }
-
-  // A claim that still has a witness is never reported as unsupported, nor the other way around.
-  claim if succeeds {
-    every loss in result.affected {
-      (loss.standing_count > 0) == any origin: Text { @supports(origin, loss.claim_id) }
-    }
-  }
-
-  // A claim is listed as unharmed exactly when it led to the source, and has lost nothing.
-  claim if succeeds {
-    every id: Text {
-      result.unharmed.has(id)
-        == (@is_kind(id, :claim)
-          and (old self).leads_to(id, source)
-          and @keeps_origins(id, old self))
-    }
-  }
-
-  // Both lists are in order, and no claim is listed twice, in one of them or in both.
-  claim if succeeds {
-    @are_in_order(result.affected.map(loss => loss.claim_id)) and @are_in_order(result.unharmed)
-  }
-
-  claim if succeeds {
-    are_distinct(result.affected.map(loss => loss.claim_id) + result.unharmed)
-  }
+  // The claims that it lists are just the right ones, with just what they lost.
+  claim if succeeds { result.is_exact(source, old self, self) }
 
   node = @source_number(source)
   if @network.is_retracted[node] { fail :already_retracted(source) }
   spec earlier = self
   impacts = @network.retract(node)
-  affected = impacts.filter(impact => not impact.lost.is_empty()).map(impact => @loss(impact))
-  unharmed = impacts.filter(impact => impact.lost.is_empty()).map(impact => @id(impact.claim_node))
-
-  prove every impact in impacts { walk.has_no_repeats(impact.lost) }
-  prove every loss in affected { are_distinct(loss.lost) }
-  prove every loss in affected {
-    every origin in loss.lost {
-      earlier.supports(origin, loss.claim_id) and not @supports(origin, loss.claim_id)
-    }
-  }
-
-  prove every impact in impacts {
-    every origin in impact.lost {
-      affected.any(
-        loss => loss.claim_id == @descriptions.key_at(impact.claim_node)
-          and loss.lost.has(@descriptions.key_at(origin))
-      )
-    }
-  }
-
-  prove every loss in affected {
-    (@origin_count(loss.claim_id) > 0) == any origin: Text { @supports(origin, loss.claim_id) }
-  } by {
-    count_shows_support(self, loss.claim_id)
-  }
-
-  prove every impact in impacts {
-    impact.lost.is_empty() == @keeps_origins(@descriptions.key_at(impact.claim_node), earlier)
-  } by {
-    nothing_lost_keeps_origins(self, earlier, impact)
-  }
-
-  proof lists_are_ordered(self, impacts, affected.map(loss => loss.claim_id), unharmed)
-  prove every impact in impacts {
-    if impact.lost.is_empty() { unharmed.has(@descriptions.key_at(impact.claim_node)) }
-  }
-
-  Retraction { affected, unharmed }
+  @retraction(impacts, proof_only(source), proof_only(earlier), proof_only(self))
 }
 
 // Retracts the sources one after another, and returns what `retract` would for each. It takes one
 // pass over the records, and one search for each claim that led to any of the sources. If `retract`
 // would refuse one, this fails as the first such call would, and retracts none.
 pub fn Graph.retract_each(edit self, sources: [Text]) -> List<Retraction> fails Problem {
+  claim terminates
+  claim never panics
+  claim succeeds
+    == (are_distinct(sources) and every source in sources {
+      (old self).is_standing(source) and not (old self).is_kind(source, :claim)
+    })
+
+  claim identical(self, if fails { old self } else { (old self).without(sources) })
+
+  // All that `retract` promises holds of each turn, from the graph that the earlier turns left.
+  claim if succeeds {
+    result.size == sources.size and every turn, source in sources {
+      earlier = (old self).without(sources[..turn])
+      later = (old self).without(sources[..turn + 1])
+      result[turn].is_exact(source, earlier, later) and later.is_after(source, earlier)
+    }
+  }
+
   var nodes = Set<Size>()
-  for source in sources {
+  for done, source in sources {
+    invariant nodes.size == done and are_distinct(sources[..done])
+    invariant every i in 0..done {
+      nodes.key_at(i) == @place(sources[i])
+        and @is_standing(sources[i])
+        and not @is_kind(sources[i], :claim)
+    }
+
     node = @source_number(source)
     if @network.is_retracted[node] or not nodes.add(node) { fail :already_retracted(source) }
   }
 
+  spec start = self
   var retractions = List<Retraction>()
   impacts = @network.retract_each(nodes.keys())
-  for each_turn in take impacts { retractions.push(@retraction(each_turn)) }
-  retractions
-}
+  prove every turn in 0..=sources.size {
+    identical(start.without(sources[..turn]).network, start.network.without(nodes.keys()[..turn]))
+  } by {
+    prove sources[..turn].map(id => Size(start.place(id))) == nodes.keys()[..turn]
+  }
 
-fn Graph.retraction(self, impacts: [network.Impact]) -> Retraction {
-  affected = impacts.filter(impact => not impact.lost.is_empty()).map(impact => @loss(impact))
-  unharmed = impacts.filter(impact => impact.lost.is_empty()).map(impact => @id(impact.claim_node))
-  Retraction { affected, unharmed }
+  prove sources[..sources.size] == sources and nodes.keys()[..sources.size] == nodes.keys()
+  prove every turn, source in sources {
+    is_marked(start.without(sources[..turn + 1]), start.without(sources[..turn]), source)
+      and start.without(sources[..turn + 1]).is_after(source, start.without(sources[..turn]))
+  } by {
+    one_more_turn(start, sources, turn)
+  }
+
+  for turn, of_turn in take impacts {
+    invariant retractions.size == turn and every done in 0..turn {
+      retractions[done].is_exact(
+        sources[done],
+        start.without(sources[..done]),
+        start.without(sources[..done + 1]),
+      )
+    }
+
+    spec earlier = start.without(sources[..turn])
+    spec later = start.without(sources[..turn + 1])
+    retractions.push(
+      @retraction(of_turn, proof_only(sources[turn]), proof_only(earlier), proof_only(later))
+    )
+  }
+
+  retractions
 }
 
 // Retracts a source, if it's still standing, without working out which claims that affects. It
@@ -446,6 +414,67 @@ pub fn Graph.mark_retracted(edit self, source: Str) fails Problem {
   }
 
   @network.mark_retracted(@source_number(source))
+}
+
+// All that a retraction says is true of the graphs before and after it, and it leaves nothing out.
+pub spec fn Retraction.is_exact(self, source: Str, earlier: Graph, later: Graph) -> Bool {
+  opaque
+  @has_just_losses(earlier, later)
+    and @has_true_counts(later)
+    and @has_just_unharmed(source, earlier, later)
+    and @is_in_order(later)
+}
+
+// A claim is listed as affected, with an origin, exactly when it has lost that origin.
+pub spec fn Retraction.has_just_losses(self, earlier: Graph, later: Graph) -> Bool {
+  (every loss in @affected { not loss.lost.is_empty() and are_distinct(loss.lost) })
+    and every id: Text {
+      every origin: Text {
+        @affected.any(loss => loss.claim_id == id and loss.lost.has(origin))
+          == (later.is_kind(id, :claim)
+            and earlier.supports(origin, id)
+            and not later.supports(origin, id))
+      }
+    }
+}
+
+// Each count is of the origins that are left, which is what `origins` then lists. So a claim that
+// still has a witness is never reported as unsupported, nor the other way around.
+pub spec fn Retraction.has_true_counts(self, later: Graph) -> Bool {
+  every loss in @affected {
+    loss.standing_count == later.origin_count(loss.claim_id)
+      and (loss.standing_count > 0) == any origin: Text { later.supports(origin, loss.claim_id) }
+  }
+}
+
+// A claim is listed as unharmed exactly when it led to the source, and has lost nothing.
+pub spec fn Retraction.has_just_unharmed(self, source: Str, earlier: Graph, later: Graph) -> Bool {
+  every id: Text {
+    @unharmed.has(id)
+      == (later.is_kind(id, :claim)
+        and earlier.leads_to(id, source)
+        and later.keeps_origins(id, earlier))
+  }
+}
+
+// Both lists are in order, and no claim is listed twice, in one of them or in both.
+pub spec fn Retraction.is_in_order(self, graph: Graph) -> Bool {
+  graph.are_in_order(@affected.map(loss => loss.claim_id))
+    and graph.are_in_order(@unharmed)
+    and are_distinct(@affected.map(loss => loss.claim_id) + @unharmed)
+}
+
+// The graph as it would be with these sources retracted too.
+pub spec fn Graph.without(self, sources: [Text]) -> Graph {
+  Graph { ..self, network: @network.without(sources.map(id => Size(@place(id)))) }
+}
+
+// This is what `retract` and `mark_retracted` promise of the graph that they leave.
+pub spec fn Graph.is_after(self, source: Str, earlier: Graph) -> Bool {
+  @only_retracts(source, earlier)
+    and @keeps_other_trails(source, earlier)
+    and @only_withdraws(source, earlier)
+    and @loses_as_foretold(source, earlier)
 }
 
 // The source is retracted, and everything else is as it was.
@@ -515,6 +544,67 @@ fn Graph.source_number(self, id: Str) -> Size fails Problem {
   node = @number(id)
   if @network.kinds[node] == :claim { fail :not_a_source(id) }
   node
+}
+
+// Names the claims and origins in the impacts of retracting `source`, which made `later` of
+// `earlier`.
+fn Graph.retraction(
+  self,
+  impacts: [network.Impact],
+  source: ProofOnly<Str>,
+  earlier: ProofOnly<Graph>,
+  later: ProofOnly<Graph>,
+) -> Retraction {
+  proved require identical(@descriptions, later.descriptions) and is_marked(later, earlier, source)
+  proved require network.are_impacts(impacts, later.place(source), earlier.network, later.network)
+  claim never panics
+  claim result.is_exact(source, earlier, later)
+
+  proof losses_are_listed(later, earlier, source, impacts)
+  affected = impacts.filter(impact => not impact.lost.is_empty()).map(impact => @loss(impact))
+  unharmed = impacts.filter(impact => impact.lost.is_empty()).map(impact => @id(impact.claim_node))
+
+  prove every impact in impacts { walk.has_no_repeats(impact.lost) }
+  prove every loss in affected { are_distinct(loss.lost) }
+  prove every loss in affected {
+    every origin in loss.lost {
+      earlier.supports(origin, loss.claim_id) and not later.supports(origin, loss.claim_id)
+    }
+  }
+
+  prove every impact in impacts {
+    every origin in impact.lost {
+      affected.any(
+        loss => loss.claim_id == @descriptions.key_at(impact.claim_node)
+          and loss.lost.has(@descriptions.key_at(origin))
+      )
+    }
+  }
+
+  prove every loss in affected {
+    (later.origin_count(loss.claim_id) > 0)
+      == any origin: Text { later.supports(origin, loss.claim_id) }
+  } by {
+    count_shows_support(later, loss.claim_id)
+  }
+
+  prove every impact in impacts {
+    impact.lost.is_empty() == later.keeps_origins(@descriptions.key_at(impact.claim_node), earlier)
+  } by {
+    nothing_lost_keeps_origins(later, earlier, impact)
+  }
+
+  proof lists_are_ordered(later, impacts, affected.map(loss => loss.claim_id), unharmed)
+  prove every impact in impacts {
+    if impact.lost.is_empty() { unharmed.has(@descriptions.key_at(impact.claim_node)) }
+  }
+
+  retraction = Retraction { affected, unharmed }
+  prove retraction.has_just_losses(earlier, later)
+  prove retraction.has_true_counts(later)
+  prove retraction.has_just_unharmed(source, earlier, later)
+  prove retraction.is_in_order(later)
+  retraction
 }
 
 fn Graph.loss(self, impact: network.Impact) -> Loss {

@@ -85,11 +85,18 @@ proof fn other_trails_survive(graph: Graph, earlier: Graph, source: Str) {
   }
 }
 
+// The graph is the earlier one, with the source marked as retracted.
+spec fn is_marked(graph: Graph, earlier: Graph, source: Str) -> Bool {
+  identical(graph.descriptions, earlier.descriptions)
+    and graph.has(source)
+    and graph.network.kinds == earlier.network.kinds
+    and graph.network.cites == earlier.network.cites
+    and graph.network.is_retracted
+      == earlier.network.is_retracted.with_item_at(graph.place(source), true)
+}
+
 proof fn support_is_withdrawn(graph: Graph, earlier: Graph, source: Str) {
-  require identical(graph.descriptions, earlier.descriptions), graph.has(source)
-  require graph.network.kinds == earlier.network.kinds, graph.network.cites == earlier.network.cites
-  require graph.network.is_retracted
-    == earlier.network.is_retracted.with_item_at(graph.place(source), true)
+  require is_marked(graph, earlier, source)
   claim graph.only_withdraws(source, earlier)
 
   prove every node: Size {
@@ -110,9 +117,62 @@ proof fn support_is_withdrawn(graph: Graph, earlier: Graph, source: Str) {
 }
 
 proof fn losses_were_foretold(graph: Graph, earlier: Graph, source: Str) {
-  require identical(graph.descriptions, earlier.descriptions), graph.has(source)
-  require graph.network.kinds == earlier.network.kinds, graph.network.cites == earlier.network.cites
-  require graph.network.is_retracted
-    == earlier.network.is_retracted.with_item_at(graph.place(source), true)
+  require is_marked(graph, earlier, source)
   claim graph.loses_as_foretold(source, earlier)
+}
+
+// Nothing gains support, and no claim loses any without an impact that says so.
+proof fn losses_are_listed(graph: Graph, earlier: Graph, source: Str, impacts: [network.Impact]) {
+  require is_marked(graph, earlier, source)
+  require network.are_impacts(impacts, graph.place(source), earlier.network, graph.network)
+  claim every node: Size {
+    every origin: Size {
+      if graph.network.supports(origin, node) { earlier.network.supports(origin, node) }
+    }
+  } by {
+    walk.blocking_adds_nothing(
+      graph.network.cites,
+      earlier.network.is_retracted,
+      graph.place(source),
+      node,
+      origin,
+    )
+  }
+
+  claim every node: Size {
+    every origin: Size {
+      if graph.network.is_kind(node, :claim)
+          and earlier.network.supports(origin, node)
+          and not graph.network.supports(origin, node) {
+        impacts.any(impact => impact.claim_node == node and impact.lost.has(origin))
+      }
+    }
+  } by {
+    walk.blocking_cuts_through(
+      graph.network.cites,
+      earlier.network.is_retracted,
+      graph.place(source),
+      node,
+      origin,
+    )
+  }
+}
+
+// Each turn retracts its own source, and nothing else.
+proof fn one_more_turn(graph: Graph, sources: [Text], turn: Int) {
+  require 0 <= turn < sources.size,
+    graph.has(sources[turn]),
+    not graph.is_kind(sources[turn], :claim)
+  claim is_marked(graph.without(sources[..turn + 1]), graph.without(sources[..turn]), sources[turn])
+  claim graph.without(sources[..turn + 1]).is_after(sources[turn], graph.without(sources[..turn]))
+
+  source = sources[turn]
+  earlier = graph.without(sources[..turn])
+  later = graph.without(sources[..turn + 1])
+  prove sources[..turn + 1].map(id => Size(graph.place(id)))
+    == sources[..turn].map(id => Size(graph.place(id))) + [Size(graph.place(source))]
+  prove is_marked(later, earlier, source)
+  other_trails_survive(later, earlier, source)
+  support_is_withdrawn(later, earlier, source)
+  losses_were_foretold(later, earlier, source)
 }
