@@ -262,20 +262,14 @@ pub fn Network.retract_each(edit self, sources: [Size]) -> List<List<Impact>> {
   // With no later turns to cover, a plain search is a little quicker.
   if sources is [only] {
     prove identical(@without(sources[..0]), self)
-    prove @without(sources).is_retracted == @is_retracted.with_item_at(only, true)
     return [@retract(only)]
   }
 
   schedule = Schedule.new(@is_retracted, sources)
   impacts = @foresee(schedule)
-  prove every turn in 0..=sources.size {
-    identical(@without(sources[..turn]), @at(schedule, turn))
-  } by {
-    schedule_retracts(self, schedule, turn)
-  }
+  prove every turn in 0..=sources.size { identical(@without(sources[..turn]), @at(schedule, turn)) }
 
   walk.set_each(edit @is_retracted, sources, true)
-  prove @is_retracted == (old self).without(sources).is_retracted
   impacts
 }
 

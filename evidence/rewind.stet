@@ -30,7 +30,6 @@ pub fn Schedule.new(is_blocked: [Bool], order: [Size]) -> Schedule {
 
   var turns: List<Int> = is_blocked.map(blocked => if blocked { -1 } else { order.size })
   for turn, node in order {
-    invariant turns.size == is_blocked.size and every done in 0..turn { turns[order[done]] == done }
     invariant every each, last_turn in turns {
       if is_blocked[each] {
         last_turn == -1
@@ -90,7 +89,7 @@ pub fn Rewind.new(links: [List<Size>], schedule: Schedule, start: Size, earliest
 
   proof walk.first_link(links, schedule.blocked(rewind.turn), start, start)
   rewind.spread(links, schedule)
-  proof nothing_changes_until(rewind, links, schedule, start, rewind.turn)
+  proof has_its_reach(rewind, links, schedule, start)
   rewind
 }
 
@@ -132,7 +131,7 @@ pub fn Rewind.step(edit self, links: [List<Size>], schedule: Schedule) -> Bool {
   @turn = turn
   @nodes.push(schedule.order[turn])
   @spread(links, schedule)
-  proof nothing_changes_until(self, links, schedule, start, @turn)
+  proof has_its_reach(self, links, schedule, start)
   true
 }
 
@@ -148,8 +147,6 @@ fn Rewind.spread(edit self, links: [List<Size>], schedule: Schedule) {
   spec start = @nodes[0]
   var next: Size = @nodes.size - 1
   while next < @nodes.size {
-    invariant next <= @nodes.size and (old @nodes).is_prefix_of(@nodes)
-    invariant @turn == old @turn and @earliest == old @earliest
     invariant @is_sound(links, schedule, start) and @is_expanded(links, schedule, next)
     decreases links.size - next
 
@@ -157,7 +154,6 @@ fn Rewind.spread(edit self, links: [List<Size>], schedule: Schedule) {
     from = @nodes[next]
     for done, to in links[from] {
       invariant next < @nodes.size and @nodes[next] == from and (old @nodes).is_prefix_of(@nodes)
-      invariant @turn == old @turn and @earliest == old @earliest
       invariant @is_sound(links, schedule, start) and @is_expanded(links, schedule, next)
       invariant every node in links[from][..done] { @has_met(schedule, node) }
 

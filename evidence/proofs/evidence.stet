@@ -129,14 +129,6 @@ proof fn losses_are_listed(graph: Graph, earlier: Graph, source: Str, impacts: [
     every origin: Size {
       if graph.network.supports(origin, node) { earlier.network.supports(origin, node) }
     }
-  } by {
-    walk.blocking_adds_nothing(
-      graph.network.cites,
-      earlier.network.is_retracted,
-      graph.place(source),
-      node,
-      origin,
-    )
   }
 
   claim every node: Size {

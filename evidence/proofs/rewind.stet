@@ -51,8 +51,6 @@ proof fn led_earlier(
 ) {
   require earlier <= later, walk.leads(links, schedule.blocked(later), from, to)
   claim walk.leads(links, schedule.blocked(earlier), from, to)
-
-  walk.fewer_blocked(links, schedule.blocked(later), schedule.blocked(earlier), from, to)
 }
 
 // Going back makes no difference until it comes to a turn that's waiting.
@@ -71,7 +69,6 @@ proof fn nothing_changes_until(
   }
 
   prove rewind.is_sound(links, schedule, start)
-  prove rewind.is_expanded(links, schedule, rewind.nodes.size)
   prove every node: Size {
     if rewind.seen.has(node) and schedule.turns[node] >= turn { rewind.nodes.has(node) }
   } by {
@@ -80,14 +77,10 @@ proof fn nothing_changes_until(
     }
   }
 
-  prove every node in rewind.nodes { walk.leads(links, schedule.blocked(turn), start, node) } by {
-    led_earlier(links, schedule, turn, rewind.turn, start, node)
-  }
+  prove every node in rewind.nodes { walk.leads(links, schedule.blocked(turn), start, node) }
 
   prove every node: Size {
     if walk.leads(links, schedule.blocked(turn), start, node) { rewind.nodes.has(node) }
-  } by {
-    walk.expanded_has_all(links, schedule.blocked(turn), rewind.nodes, start, node)
   }
 
   prove every each in turn..rewind.turn {
@@ -97,6 +90,19 @@ proof fn nothing_changes_until(
       led_earlier(links, schedule, turn, each, start, schedule.order[each])
     }
   }
+}
+
+// Only earlier turns are waiting, so a rewind has all that's reached in its own.
+proof fn has_its_reach(rewind: Rewind, links: [List<Size>], schedule: Schedule, start: Size) {
+  require rewind.is_from(links, schedule, start)
+  claim is_reach(rewind.nodes, links, schedule.blocked(rewind.turn), start)
+
+  prove rewind.is_sound(links, schedule, start)
+  prove every turn in rewind.waiting.items() {
+    rewind.waiting.items().count_of(turn) > 0 and turn < rewind.turn
+  }
+
+  nothing_changes_until(rewind, links, schedule, start, rewind.turn)
 }
 
 // A turn that's waiting began with its node in reach, and all that has been reached since.

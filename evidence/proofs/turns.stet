@@ -20,17 +20,6 @@ spec fn Network.at(self, schedule: Schedule, turn: Int) -> Network {
   Network { ..self, is_retracted: schedule.blocked(turn) }
 }
 
-proof fn schedule_retracts(network: Network, schedule: Schedule, turn: Int) {
-  require network.can_follow(schedule), 0 <= turn <= schedule.order.size
-  claim identical(network.without(schedule.order[..turn]), network.at(schedule, turn))
-
-  prove every node in 0..network.kinds.size {
-    schedule.order[..turn].has(node) == (0 <= schedule.turns[node] < turn)
-  }
-
-  prove network.without(schedule.order[..turn]).is_retracted == schedule.blocked(turn)
-}
-
 // As this turn begins, the record leads to the turn's source.
 spec fn Network.reaches(self, schedule: Schedule, turn: Int, node: Size) -> Bool {
   0 <= turn < schedule.order.size
@@ -152,7 +141,6 @@ proof fn unmet_is_unreached(
       node,
       schedule.order[each],
     ) {
-      prove every i in 0..route.nodes.size { walk.is_open(network.is_retracted, route.nodes[i]) }
       prove every i in 0..route.nodes.size { walk.is_open(is_met, route.nodes[i]) }
     }
   }
@@ -181,18 +169,11 @@ proof fn meets_in_turn(
 
   source = schedule.order[turn]
   walk.first_link(network.cited_by, before, source, source)
-  prove every to in met {
-    every from: Size {
-      if network.has_citation(from, to) and walk.is_open(before, from) { met.has(from) }
-    }
-  } by {
-    walk.one_more_link(network.cited_by, before, source, to, from)
-  }
 
+  // Each of them leads to the source without passing a mark, and led to no earlier source.
   prove every node in met {
     walk.is_open(before, node) and network.is_first(schedule, turn, node)
   } by {
-    walk.ends_are_open(network.cited_by, before, source, node)
     walk.mirror_leads_back(network.cites, network.cited_by, before, node, source)
     walk.fewer_blocked(network.cites, before, schedule.blocked(turn), node, source)
     unmet_is_unreached(network, before, schedule, turn, node)
@@ -215,14 +196,6 @@ proof fn all_are_searched(network: Network, is_met: [Bool], schedule: Schedule, 
   }
 
   claim network.covers(schedule, searched)
-
-  prove every node: Size {
-    if walk.is_open(is_met, node) {
-      every turn in 0..schedule.order.size { not network.reaches(schedule, turn, node) }
-    }
-  } by {
-    unmet_is_unreached(network, is_met, schedule, schedule.order.size, node)
-  }
 }
 
 proof fn one_more_claim(
@@ -240,15 +213,6 @@ proof fn one_more_claim(
     }
 
   claim network.lists_all(after, schedule, searched + [node])
-
-  prove every turn in 0..after.size {
-    network.lists(after[turn], schedule, turn, searched + [node])
-  } by {
-    prove network.lists(before[turn], schedule, turn, searched)
-    if network.reaches(schedule, turn, node) {
-      prove identical(after[turn], before[turn] + [after[turn][before[turn].size]])
-    }
-  }
 }
 
 proof fn sorted_are_impacts(
@@ -268,13 +232,6 @@ proof fn sorted_are_impacts(
     network.at(schedule, turn),
     network.at(schedule, turn + 1),
   )
-
-  prove impacts.all_distinct(impact => impact.claim_node)
-  prove every impact in impacts { network.is_exact_at(impact, schedule, turn) }
-  prove every node: Size {
-    impacts.any(impact => impact.claim_node == node)
-      == unsorted.any(impact => impact.claim_node == node)
-  }
 }
 
 // A claim loses the origins among what a turn cuts off.
@@ -299,9 +256,6 @@ proof fn step_is_exact(
   claim network.is_exact_at(impact, schedule, turn)
 
   list_has_count(network.at(schedule, turn + 1), impact.claim_node, standing)
-  prove every i in 0..cut_off.size {
-    (kept + cut_off)[kept.size + i] == cut_off[i] and not kept.has(cut_off[i])
-  }
 }
 
 // A claim that leads to the source loses those of the source's origins that it's left without.
@@ -326,7 +280,6 @@ proof fn first_is_exact(
   source = schedule.order[turn]
   blocked = schedule.blocked(turn)
   list_has_count(network.at(schedule, turn + 1), impact.claim_node, standing)
-  prove schedule.blocked(turn + 1) == blocked.with_item_at(source, true)
   prove every origin in at_risk {
     walk.leads(network.cites, blocked, impact.claim_node, origin)
   } by {
