@@ -153,13 +153,29 @@ To ask "what if", retract from a copy of it.
 
 Each claim that's asked about, or that a retraction reaches, costs one search of the records that it
 leads to. Loading and tracing a circle of a million reports takes under a second and about 300 MB, as
-does a retraction that affects 300,000 claims with short trails. The slow case is many claims over
-one large tangle: 1,000 claims that each lead to 100,000 reports take about 35 seconds.
+does a retraction that affects 300,000 claims with short trails.
+
+The command's `retract` uses `retract_each`, so however many sources are named, it takes at most a few
+times as long as `claims` on the same file, plus its printing. Retracting all of one claim's 100,000
+reposts takes about 0.3 seconds.
 
 `explain` also takes a search for each of the claim's origins. With twenty origins behind 200,000
 reports, the command takes about a second and 300 MB for a chain or a circle, and about 3 seconds
-for a tangle of two million citations. Its slow case is many origins behind one large tangle: 1,000
-behind 200,000 reports take about 20 seconds.
+for a tangle of two million citations.
+
+## Limits
+- **Other look-alike ids.** `memo`, `Memo`, and the same word with a wide `m` or a Cyrillic `e` are
+  different ids, so one source that's recorded under each counts as several.
+- **Arrows that are slightly off.** On a record's line, `-> memo.`, `-> mmeo`, `=> memo` and `→ memo`
+  cite nothing, and nothing warns you. That can lose a claim its support. **It can also make a copy
+  count as a second witness,** as `origin copy A scan -> memo.` does beside memo.
+- **Large tangles.** 1,000 claims that each lead to 100,000 reports take about 35 seconds to count,
+  and about two minutes to explain. Explaining 1,000 origins behind 200,000 reports takes about 20
+  seconds.
+- **Long chains with an origin at each step.** Their time and memory grow with the square of their
+  length. With 10,000 steps, `trace` and `explain` each print about 400 MB, and use up to 3 GB. With
+  50,000 reports that each cite an origin and the next two, `explain` takes about 45 seconds.
+- **Long output.** It's all built before any is printed, which takes several times its size in memory.
 
 ## What's proved
 These hold of the library's calls, for every graph. What the command prints is only tested. A
@@ -177,6 +193,8 @@ These hold of the library's calls, for every graph. What the command prints is o
   it lost, each once, and the true number left.
 - A claim is listed as unharmed exactly when it had a standing trail to the source, and lost no
   origin. Both lists are in the order that the claims were added, and no claim is listed twice.
+- All of that holds of each source in `retract_each`, from the graph that the earlier sources left.
+  That a claim's lost origins are in the same order as `retract` gives them is only tested.
 
 **Explanations**
 - The weak points are exactly the reports whose retraction alone would cost the claim an origin. Each
@@ -190,7 +208,7 @@ These hold of the library's calls, for every graph. What the command prints is o
 **Records**
 - Adding, citing and retracting are refused just when they should be (an id that's unknown, repeated
   or looks like another, an origin that cites, a claim that's cited or retracted, a second
-  `retract`), and then change nothing.
+  `retract` of a source, or one named twice in `retract_each`), and then change nothing.
 - No two records have [ids that look the same](#ids-that-look-the-same). For this rule and the one
   above, working out which ids look the same is only tested.
 - Repeating a citation changes nothing.
@@ -211,6 +229,8 @@ out of memory, and says nothing of how long a call takes.
 - Against a slow model: that trails are shortest, which one wins a tie, and the order of origins and
   of lost origins. Also that an explanation has every dead end, that it has no citation, weak point,
   dead end, citer or circle's member twice, and the order of everything in it.
+- On generated graphs: that several sources in one command give the same lines, or the same error, as
+  one after another.
 - On generated ids: which ones look the same, and that the refusal names both.
 - On generated files: that a file with no mistake loads, that its graph is just the one that its
   entries give as calls, descriptions included, and that a bad line is pointed out by its number.
@@ -222,5 +242,6 @@ out of memory, and says nothing of how long a call takes.
 - By examples: which `Problem` a refusal gives, all that the command prints, and its exit codes. For
   each source in the demo, what `retract` foretells is compared with what `trace` shows once the
   retraction is in the file.
-- The built command is run on graphs of up to a million records. No test checks the times and the
+- The built command is run on graphs of up to a million records, and has to retract up to 50,000
+  sources within 10 seconds on graphs of several shapes. No test checks the other times and the
   memory that are given above, or the ending by SIGPIPE.
