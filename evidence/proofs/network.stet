@@ -2,6 +2,14 @@
 
 part of network
 
+// These would be the record's origins, once each, if just those records were retracted.
+spec fn Network.are_origins(self, nodes: [Size], is_retracted: [Bool], node: Size) -> Bool {
+  walk.has_no_repeats(nodes) and every origin: Size {
+    nodes.has(origin)
+      == (@is_kind(origin, :origin) and walk.leads(@cites, is_retracted, node, origin))
+  }
+}
+
 // A list that has each of a record's origins once is as long as their count.
 proof fn list_has_count(network: Network, node: Size, origins: [Size]) {
   require walk.has_no_repeats(origins)

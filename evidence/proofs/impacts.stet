@@ -1,6 +1,48 @@
-// Lemmas about retracting sources in turn.
+// Lemmas about retracting a source, and several in turn.
 
 part of network
+
+// The impact counts `standing`, and has lost the rest of `at_risk`.
+spec fn Impact.keeps_just(self, standing: [Size], at_risk: [Size]) -> Bool {
+  @standing_count == standing.size
+    and (if walk.has_no_repeats(at_risk) { walk.has_no_repeats(@lost) })
+    and every node: Size {
+      @lost.has(node) == (at_risk.has(node) and not standing.has(node))
+    }
+}
+
+// A claim that leads to the source loses those of the source's origins that it's left without.
+proof fn only_at_risk_is_lost(
+  earlier: Network,
+  later: Network,
+  source: Size,
+  at_risk: [Size],
+  standing: [Size],
+  impact: Impact,
+) {
+  require later.is_marked(source, earlier), impact.keeps_just(standing, at_risk)
+  require walk.leads(earlier.cites, earlier.is_retracted, impact.claim_node, source)
+  require earlier.are_origins(at_risk, earlier.is_retracted, source)
+  require later.are_origins(standing, later.is_retracted, impact.claim_node)
+  claim is_exact(impact, earlier, later)
+
+  node = impact.claim_node
+  list_has_count(later, node, standing)
+
+  // The claim had all of the source's origins.
+  prove every origin in at_risk { earlier.supports(origin, node) } by {
+    walk.trails_join(earlier.cites, earlier.is_retracted, node, source, origin)
+  }
+
+  // Whatever it has lost came through the source.
+  prove every origin: Size {
+    if earlier.supports(origin, node) and not later.supports(origin, node) {
+      earlier.supports(origin, source)
+    }
+  } by {
+    walk.blocking_cuts_through(earlier.cites, earlier.is_retracted, source, node, origin)
+  }
+}
 
 // The schedule starts from this network, and retracts no claim.
 spec fn Network.can_follow(self, schedule: Schedule) -> Bool {
@@ -11,13 +53,10 @@ spec fn Network.can_follow(self, schedule: Schedule) -> Bool {
     }
 }
 
-// The network as this turn begins.
-spec fn Network.at(self, schedule: Schedule, turn: Int) -> Network {
-  claim result.kinds == @kinds and result.cites == @cites
-  claim if schedule.turns.size == @kinds.size { result.is_retracted == schedule.blocked(turn) }
-
-  if schedule.turns.size != @kinds.size { return self }
-  Network { ..self, is_retracted: schedule.blocked(turn) }
+// The schedule blocks just what the turns so far have retracted.
+proof fn blocks_as_retracted(network: Network, schedule: Schedule, turn: Int) {
+  require network.can_follow(schedule), 0 <= turn <= schedule.order.size
+  claim network.without(schedule.order[..turn]).is_retracted == schedule.blocked(turn)
 }
 
 // As this turn begins, the record leads to the turn's source.
@@ -30,23 +69,16 @@ spec fn Network.is_first(self, schedule: Schedule, turn: Int, node: Size) -> Boo
   @reaches(schedule, turn, node) and every each in 0..turn { not @reaches(schedule, each, node) }
 }
 
-// These are the record's origins as the turn begins.
-spec fn Network.are_origins(
-  self,
-  nodes: [Size],
-  schedule: Schedule,
-  turn: Int,
-  node: Size,
-) -> Bool {
-  walk.has_no_repeats(nodes) and every origin: Size {
-    nodes.has(origin)
-      == (@is_kind(origin, :origin) and walk.leads(@cites, schedule.blocked(turn), node, origin))
+spec fn Network.are_origins_among(self, origins: Set<Size>, nodes: [Size]) -> Bool {
+  every node: Size {
+    origins.has(node) == (@is_kind(node, :origin) and nodes.has(node))
   }
 }
 
 spec fn Network.is_exact_at(self, impact: Impact, schedule: Schedule, turn: Int) -> Bool {
   opaque
-  is_exact(impact, @at(schedule, turn), @at(schedule, turn + 1))
+  0 <= turn < schedule.order.size
+    and is_exact(impact, @without(schedule.order[..turn]), @without(schedule.order[..turn + 1]))
 }
 
 // `impacts` is `before` with the claim's impact added, if it has one in this turn.
@@ -94,7 +126,7 @@ spec fn Network.lists_all(
 
 // The marks are on all that's retracted as this turn begins, and on whatever cites a marked record
 // that stood at first.
-spec fn Network.has_met(self, is_met: [Bool], schedule: Schedule, turn: Int) -> Bool {
+spec fn Network.marks_all_reached(self, is_met: [Bool], schedule: Schedule, turn: Int) -> Bool {
   is_met.size == @kinds.size
     and schedule.turns.size == @kinds.size
     and (every node in 0..is_met.size {
@@ -119,7 +151,7 @@ proof fn unmet_is_unreached(
   turn: Int,
   node: Size,
 ) {
-  require network.can_follow(schedule), network.has_met(is_met, schedule, turn)
+  require network.can_follow(schedule), network.marks_all_reached(is_met, schedule, turn)
   require walk.is_open(is_met, node)
   claim every each in 0..turn { not network.reaches(schedule, each, node) }
 
@@ -155,14 +187,14 @@ proof fn meets_in_turn(
   schedule: Schedule,
   turn: Int,
 ) {
-  require network.can_follow(schedule), network.has_met(before, schedule, turn)
+  require network.can_follow(schedule), network.marks_all_reached(before, schedule, turn)
   require 0 <= turn < schedule.order.size, after.size == before.size
   require every node: Size {
     met.has(node) == walk.leads(network.cited_by, before, schedule.order[turn], node)
   }
 
   require every node in 0..after.size { after[node] == (before[node] or met.has(node)) }
-  claim network.has_met(after, schedule, turn + 1)
+  claim network.marks_all_reached(after, schedule, turn + 1)
   claim every node in met {
     walk.is_open(before, node) and network.is_first(schedule, turn, node)
   }
@@ -190,7 +222,8 @@ spec fn Network.covers(self, schedule: Schedule, searched: [Size]) -> Bool {
 }
 
 proof fn all_are_searched(network: Network, is_met: [Bool], schedule: Schedule, searched: [Size]) {
-  require network.can_follow(schedule), network.has_met(is_met, schedule, schedule.order.size)
+  require network.can_follow(schedule),
+    network.marks_all_reached(is_met, schedule, schedule.order.size)
   require every node: Size {
     searched.has(node) == (network.is_kind(node, :claim) and is_met[node])
   }
@@ -215,7 +248,35 @@ proof fn one_more_claim(
   claim network.lists_all(after, schedule, searched + [node])
 }
 
+spec fn are_sorted(impacts: [Impact], unsorted: [Impact]) -> Bool {
+  is_permutation(impacts, unsorted) and impacts.sorted((a, b) => a.claim_node < b.claim_node)
+}
+
 proof fn sorted_are_impacts(
+  network: Network,
+  unsorted: [List<Impact>],
+  impacts: [List<Impact>],
+  schedule: Schedule,
+  searched: [Size],
+) {
+  require network.can_follow(schedule), network.covers(schedule, searched)
+  require network.lists_all(unsorted, schedule, searched), impacts.size == unsorted.size
+  require every turn in 0..impacts.size { are_sorted(impacts[turn], unsorted[turn]) }
+  claim network.are_impacts_in_turn(impacts, schedule.order)
+
+  prove every turn, source in schedule.order {
+    are_impacts(
+      impacts[turn],
+      source,
+      network.without(schedule.order[..turn]),
+      network.without(schedule.order[..turn + 1]),
+    )
+  } by {
+    turn_is_complete(network, unsorted[turn], impacts[turn], schedule, turn, searched)
+  }
+}
+
+proof fn turn_is_complete(
   network: Network,
   unsorted: [Impact],
   impacts: [Impact],
@@ -225,13 +286,15 @@ proof fn sorted_are_impacts(
 ) {
   require network.can_follow(schedule), network.covers(schedule, searched)
   require 0 <= turn < schedule.order.size, network.lists(unsorted, schedule, turn, searched)
-  require is_permutation(impacts, unsorted), impacts.sorted((a, b) => a.claim_node < b.claim_node)
+  require are_sorted(impacts, unsorted)
   claim are_impacts(
     impacts,
     schedule.order[turn],
-    network.at(schedule, turn),
-    network.at(schedule, turn + 1),
+    network.without(schedule.order[..turn]),
+    network.without(schedule.order[..turn + 1]),
   )
+
+  blocks_as_retracted(network, schedule, turn)
 }
 
 // A claim loses the origins among what a turn cuts off.
@@ -241,13 +304,13 @@ proof fn step_is_exact(
   turn: Int,
   kept: [Size],
   cut_off: [Size],
-  standing: [Size],
+  standing: Set<Size>,
   impact: Impact,
 ) {
-  require network.can_follow(schedule)
+  require network.can_follow(schedule), 0 <= turn < schedule.order.size
   require is_reach(kept, network.cites, schedule.blocked(turn + 1), impact.claim_node)
   require is_reach(kept + cut_off, network.cites, schedule.blocked(turn), impact.claim_node)
-  require network.are_origins(standing, schedule, turn + 1, impact.claim_node)
+  require network.are_origins_among(standing, kept)
   require impact.standing_count == standing.size, walk.has_no_repeats(impact.lost)
   require every node: Size {
     impact.lost.has(node) == (network.is_kind(node, :origin) and cut_off.has(node))
@@ -255,43 +318,30 @@ proof fn step_is_exact(
 
   claim network.is_exact_at(impact, schedule, turn)
 
-  list_has_count(network.at(schedule, turn + 1), impact.claim_node, standing)
+  blocks_as_retracted(network, schedule, turn)
+  blocks_as_retracted(network, schedule, turn + 1)
+  list_has_count(network.without(schedule.order[..turn + 1]), impact.claim_node, standing.keys())
 }
 
-// A claim that leads to the source loses those of the source's origins that it's left without.
+// This is `only_at_risk_is_lost`, for a turn of a schedule.
 proof fn first_is_exact(
   network: Network,
   schedule: Schedule,
   turn: Int,
   at_risk: [Size],
-  standing: [Size],
+  kept: [Size],
+  standing: Set<Size>,
   impact: Impact,
 ) {
   require network.can_follow(schedule), network.reaches(schedule, turn, impact.claim_node)
-  require network.are_origins(at_risk, schedule, turn, schedule.order[turn])
-  require network.are_origins(standing, schedule, turn + 1, impact.claim_node)
-  require impact.standing_count == standing.size, walk.has_no_repeats(impact.lost)
-  require every node: Size {
-    impact.lost.has(node) == (at_risk.has(node) and not standing.has(node))
-  }
-
+  require network.are_origins(at_risk, schedule.blocked(turn), schedule.order[turn])
+  require is_reach(kept, network.cites, schedule.blocked(turn + 1), impact.claim_node)
+  require network.are_origins_among(standing, kept), impact.keeps_just(standing.keys(), at_risk)
   claim network.is_exact_at(impact, schedule, turn)
 
-  source = schedule.order[turn]
-  blocked = schedule.blocked(turn)
-  list_has_count(network.at(schedule, turn + 1), impact.claim_node, standing)
-  prove every origin in at_risk {
-    walk.leads(network.cites, blocked, impact.claim_node, origin)
-  } by {
-    walk.trails_join(network.cites, blocked, impact.claim_node, source, origin)
-  }
-
-  prove every origin: Size {
-    if walk.leads(network.cites, blocked, impact.claim_node, origin)
-        and not walk.leads(network.cites, schedule.blocked(turn + 1), impact.claim_node, origin) {
-      walk.leads(network.cites, blocked, source, origin)
-    }
-  } by {
-    walk.blocking_cuts_through(network.cites, blocked, source, impact.claim_node, origin)
-  }
+  blocks_as_retracted(network, schedule, turn)
+  blocks_as_retracted(network, schedule, turn + 1)
+  earlier = network.without(schedule.order[..turn])
+  later = network.without(schedule.order[..turn + 1])
+  only_at_risk_is_lost(earlier, later, schedule.order[turn], at_risk, standing.keys(), impact)
 }
