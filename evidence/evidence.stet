@@ -229,32 +229,18 @@ pub fn Graph.trails(self, id: Str) -> List<Trail> fails Problem {
 pub fn Graph.retract(edit self, source: Str) -> Retraction fails Problem {
   claim terminates
   claim never panics
-  claim succeeds == ((old self).is_standing(source) and not @is_kind(source, :claim))
-  claim if fails { identical(self, old self) } else { @only_retracts(source, old self) }
-
-  // An origin still counts if it had a trail that avoids the source.
-  claim if succeeds { @keeps_other_trails(source, old self) } by {
-    other_trails_survive(self, old self, source)
-  }
-
-  // Nothing gains support, and the source gives none, whatever circles there are.
-  claim if succeeds { @only_withdraws(source, old self) } by {
-    support_is_withdrawn(self, old self, source)
-  }
-
-  // Each record loses just what an explanation would have said.
-  claim if succeeds { @loses_as_foretold(source, old self) } by {
-    losses_were_foretold(self, old self, source)
-  }
-
-  // The claims that it lists are just the right ones, with just what they lost.
+  claim succeeds == (old self).can_retract(source)
+  claim if fails { identical(self, old self) }
+  claim if succeeds { @is_after(source, old self) } by { mark_is_enough(self, old self, source) }
   claim if succeeds { result.is_exact(source, old self, self) }
 
   node = @source_number(source)
   if @network.is_retracted[node] { fail :already_retracted(source) }
   spec earlier = self
   impacts = @network.retract(node)
-  @retraction(impacts, proof_only(source), proof_only(earlier), proof_only(self))
+  named = @name_impacts(impacts)
+  proof named_is_exact(self, earlier, source, impacts, named)
+  named
 }
 
 // Retracts the sources one after another, and returns what `retract` would for each. It takes one
@@ -264,9 +250,7 @@ pub fn Graph.retract_each(edit self, sources: [Text]) -> List<Retraction> fails 
   claim terminates
   claim never panics
   claim succeeds
-    == (are_distinct(sources) and every source in sources {
-      (old self).is_standing(source) and not (old self).is_kind(source, :claim)
-    })
+    == (are_distinct(sources) and every source in sources { (old self).can_retract(source) })
 
   claim identical(self, if fails { old self } else { (old self).without(sources) })
 
@@ -279,52 +263,18 @@ pub fn Graph.retract_each(edit self, sources: [Text]) -> List<Retraction> fails 
     }
   }
 
-  var nodes = Set<Size>()
-  for done, source in sources {
-    invariant nodes.size == done and are_distinct(sources[..done])
-    invariant every i in 0..done {
-      nodes.key_at(i) == @place(sources[i])
-        and @is_standing(sources[i])
-        and not @is_kind(sources[i], :claim)
-    }
-
-    node = @source_number(source)
-    if @network.is_retracted[node] or not nodes.add(node) { fail :already_retracted(source) }
-  }
-
+  nodes = @standing_numbers(sources)
   spec start = self
+  impacts = @network.retract_each(nodes)
+  spec unnamed = impacts
   var retractions = List<Retraction>()
-  impacts = @network.retract_each(nodes.keys())
-  prove every turn in 0..=sources.size {
-    identical(start.without(sources[..turn]).network, start.network.without(nodes.keys()[..turn]))
-  } by {
-    prove sources[..turn].map(id => Size(start.place(id))) == nodes.keys()[..turn]
-  }
-
-  prove sources[..sources.size] == sources and nodes.keys()[..sources.size] == nodes.keys()
-  prove every turn, source in sources {
-    is_marked(start.without(sources[..turn + 1]), start.without(sources[..turn]), source)
-      and start.without(sources[..turn + 1]).is_after(source, start.without(sources[..turn]))
-  } by {
-    one_more_turn(start, sources, turn)
-  }
-
   for turn, of_turn in take impacts {
-    invariant retractions.size == turn and every done in 0..turn {
-      retractions[done].is_exact(
-        sources[done],
-        start.without(sources[..done]),
-        start.without(sources[..done + 1]),
-      )
-    }
+    invariant retractions.size == turn and @names_each(retractions, unnamed)
 
-    spec earlier = start.without(sources[..turn])
-    spec later = start.without(sources[..turn + 1])
-    retractions.push(
-      @retraction(of_turn, proof_only(sources[turn]), proof_only(earlier), proof_only(later))
-    )
+    retractions.push(@name_impacts(of_turn))
   }
 
+  proof turns_are_exact(self, start, sources, nodes, unnamed, retractions)
   retractions
 }
 
@@ -334,22 +284,8 @@ pub fn Graph.mark_retracted(edit self, source: Str) fails Problem {
   claim terminates
   claim never panics
   claim succeeds == (@has(source) and not @is_kind(source, :claim))
-  claim if fails { identical(self, old self) } else { @only_retracts(source, old self) }
-
-  // An origin still counts if it had a trail that avoids the source.
-  claim if succeeds { @keeps_other_trails(source, old self) } by {
-    other_trails_survive(self, old self, source)
-  }
-
-  // Nothing gains support, and the source gives none, whatever circles there are.
-  claim if succeeds { @only_withdraws(source, old self) } by {
-    support_is_withdrawn(self, old self, source)
-  }
-
-  // Each record loses just what an explanation would have said.
-  claim if succeeds { @loses_as_foretold(source, old self) } by {
-    losses_were_foretold(self, old self, source)
-  }
+  claim if fails { identical(self, old self) }
+  claim if succeeds { @is_after(source, old self) } by { mark_is_enough(self, old self, source) }
 
   @network.mark_retracted(@source_number(source))
 }
@@ -369,73 +305,41 @@ fn Graph.source_number(self, id: Str) -> Size fails Problem {
   node
 }
 
-// Names the claims and origins in the impacts of retracting `source`, which made `later` of
-// `earlier`.
-fn Graph.retraction(
-  self,
-  impacts: [network.Impact],
-  source: ProofOnly<Str>,
-  earlier: ProofOnly<Graph>,
-  later: ProofOnly<Graph>,
-) -> Retraction {
-  proved require identical(@descriptions, later.descriptions) and is_marked(later, earlier, source)
-  proved require network.are_impacts(impacts, later.place(source), earlier.network, later.network)
-  claim never panics
-  claim result.is_exact(source, earlier, later)
+// Returns the sources' numbers, or fails for the first one that `retract` would refuse in its turn.
+fn Graph.standing_numbers(self, sources: [Text]) -> List<Size> fails Problem {
+  claim succeeds == (are_distinct(sources) and every source in sources { @can_retract(source) })
+  claim if succeeds {
+    @are_numbers(result, sources) and walk.has_no_repeats(result)
+  }
 
-  proof losses_are_listed(later, earlier, source, impacts)
-  affected = impacts.filter(impact => not impact.lost.is_empty()).map(impact => @loss(impact))
-  unharmed = impacts.filter(impact => impact.lost.is_empty()).map(impact => @id(impact.claim_node))
-
-  prove every impact in impacts { walk.has_no_repeats(impact.lost) }
-  prove every loss in affected { are_distinct(loss.lost) }
-  prove every loss in affected {
-    every origin in loss.lost {
-      earlier.supports(origin, loss.claim_id) and not later.supports(origin, loss.claim_id)
+  var nodes = Set<Size>()
+  for done, source in sources {
+    invariant nodes.size == done and are_distinct(sources[..done])
+    invariant every i in 0..done {
+      nodes.key_at(i) == @place(sources[i]) and @can_retract(sources[i])
     }
+
+    node = @source_number(source)
+    if @network.is_retracted[node] or not nodes.add(node) { fail :already_retracted(source) }
   }
 
-  prove every impact in impacts {
-    every origin in impact.lost {
-      affected.any(
-        loss => loss.claim_id == @descriptions.key_at(impact.claim_node)
-          and loss.lost.has(@descriptions.key_at(origin))
-      )
-    }
-  }
+  nodes.keys()
+}
 
-  prove every loss in affected {
-    (later.origin_count(loss.claim_id) > 0)
-      == any origin: Text { later.supports(origin, loss.claim_id) }
-  } by {
-    count_shows_support(later, loss.claim_id)
-  }
+// Puts ids in place of the numbers in one source's impacts, and lists the unharmed claims apart.
+fn Graph.name_impacts(self, impacts: [network.Impact]) -> Retraction {
+  claim @names(result, impacts)
 
-  prove every impact in impacts {
-    impact.lost.is_empty() == later.keeps_origins(@descriptions.key_at(impact.claim_node), earlier)
-  } by {
-    nothing_lost_keeps_origins(later, earlier, impact)
+  Retraction {
+    affected: impacts.filter(impact => not impact.lost.is_empty()).map(impact => @loss(impact)),
+    unharmed: impacts
+      .filter(impact => impact.lost.is_empty())
+      .map(impact => @id(impact.claim_node)),
   }
-
-  proof lists_are_ordered(later, impacts, affected.map(loss => loss.claim_id), unharmed)
-  prove every impact in impacts {
-    if impact.lost.is_empty() { unharmed.has(@descriptions.key_at(impact.claim_node)) }
-  }
-
-  retraction = Retraction { affected, unharmed }
-  prove retraction.has_just_losses(earlier, later)
-  prove retraction.has_true_counts(later)
-  prove retraction.has_just_unharmed(source, earlier, later)
-  prove retraction.is_in_order(later)
-  retraction
 }
 
 fn Graph.loss(self, impact: network.Impact) -> Loss {
-  claim if walk.has_no_repeats(impact.lost) { are_distinct(result.lost) }
-  claim @descriptions.position(result.claim_id) == impact.claim_node
-  claim every origin in result.lost {
-    @descriptions.position(origin) is some(node) and impact.lost.has(node)
-  }
+  claim @names_loss(result, impact)
 
   Loss {
     claim_id: @id(impact.claim_node),
@@ -447,7 +351,7 @@ fn Graph.loss(self, impact: network.Impact) -> Loss {
 fn Graph.id(self, node: Size) -> Text { @descriptions.key_at(node) }
 
 fn Graph.ids_of(self, nodes: [Size]) -> List<Text> {
-  claim result.size == nodes.size and every i in 0..nodes.size { @place(result[i]) == nodes[i] }
+  claim @are_numbers(nodes, result)
 
   nodes.map(node => @id(node))
 }

@@ -115,6 +115,12 @@ test "a claim keeps an origin until its last trail there is cut" {
     == [Loss { claim_id: "cracks", lost: ["tip"], standing_count: 0 }]
 }
 
+test "retracting no sources changes nothing" {
+  var graph = rumor()
+  expect graph.retract_each([]).is_empty()
+  expect graph == rumor()
+}
+
 test "citing a source after its retraction gives no support" {
   var graph = rumor()
   graph.mark_retracted("d")

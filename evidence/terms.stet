@@ -77,12 +77,16 @@ pub spec fn are_distinct(ids: [Text]) -> Bool {
 
 // The graph that a retraction leaves
 
+pub spec fn Graph.can_retract(self, source: Str) -> Bool {
+  @is_standing(source) and not @is_kind(source, :claim)
+}
+
 // The graph as it would be with these sources retracted too.
 pub spec fn Graph.without(self, sources: [Text]) -> Graph {
   Graph { ..self, network: @network.without(sources.map(id => Size(@place(id)))) }
 }
 
-// This is what `retract` and `mark_retracted` promise of the graph that they leave.
+// This is all that `retract`, `retract_each` and `mark_retracted` promise of the graph they leave.
 pub spec fn Graph.is_after(self, source: Str, earlier: Graph) -> Bool {
   @only_retracts(source, earlier)
     and @keeps_other_trails(source, earlier)
@@ -112,7 +116,7 @@ pub spec fn Graph.keeps_other_trails(self, source: Str, earlier: Graph) -> Bool 
   }
 }
 
-// Whatever supports a record now did so earlier, and isn't the source.
+// Nothing gains support, and the source gives none, whatever circles there are.
 pub spec fn Graph.only_withdraws(self, source: Str, earlier: Graph) -> Bool {
   opaque
   every id: Text {
@@ -122,6 +126,7 @@ pub spec fn Graph.only_withdraws(self, source: Str, earlier: Graph) -> Bool {
   }
 }
 
+// Each record loses just what an explanation would have said.
 pub spec fn Graph.loses_as_foretold(self, source: Str, earlier: Graph) -> Bool {
   opaque
   every id: Text {

@@ -89,10 +89,7 @@ proof fn other_trails_survive(graph: Graph, earlier: Graph, source: Str) {
 spec fn is_marked(graph: Graph, earlier: Graph, source: Str) -> Bool {
   identical(graph.descriptions, earlier.descriptions)
     and graph.has(source)
-    and graph.network.kinds == earlier.network.kinds
-    and graph.network.cites == earlier.network.cites
-    and graph.network.is_retracted
-      == earlier.network.is_retracted.with_item_at(graph.place(source), true)
+    and graph.network.is_marked(graph.place(source), earlier.network)
 }
 
 proof fn support_is_withdrawn(graph: Graph, earlier: Graph, source: Str) {
@@ -116,9 +113,13 @@ proof fn support_is_withdrawn(graph: Graph, earlier: Graph, source: Str) {
   }
 }
 
-proof fn losses_were_foretold(graph: Graph, earlier: Graph, source: Str) {
+// Marking the source is all that it takes to keep a retraction's promises.
+proof fn mark_is_enough(graph: Graph, earlier: Graph, source: Str) {
   require is_marked(graph, earlier, source)
-  claim graph.loses_as_foretold(source, earlier)
+  claim graph.is_after(source, earlier)
+
+  other_trails_survive(graph, earlier, source)
+  support_is_withdrawn(graph, earlier, source)
 }
 
 // Nothing gains support, and no claim loses any without an impact that says so.
@@ -150,21 +151,167 @@ proof fn losses_are_listed(graph: Graph, earlier: Graph, source: Str, impacts: [
   }
 }
 
-// Each turn retracts its own source, and nothing else.
-proof fn one_more_turn(graph: Graph, sources: [Text], turn: Int) {
-  require 0 <= turn < sources.size,
-    graph.has(sources[turn]),
-    not graph.is_kind(sources[turn], :claim)
-  claim is_marked(graph.without(sources[..turn + 1]), graph.without(sources[..turn]), sources[turn])
-  claim graph.without(sources[..turn + 1]).is_after(sources[turn], graph.without(sources[..turn]))
+// These are the records' numbers.
+spec fn Graph.are_numbers(self, nodes: [Size], ids: [Text]) -> Bool {
+  nodes.size == ids.size and every i in 0..ids.size { @place(ids[i]) == nodes[i] }
+}
 
-  source = sources[turn]
-  earlier = graph.without(sources[..turn])
-  later = graph.without(sources[..turn + 1])
-  prove sources[..turn + 1].map(id => Size(graph.place(id)))
-    == sources[..turn].map(id => Size(graph.place(id))) + [Size(graph.place(source))]
-  prove is_marked(later, earlier, source)
-  other_trails_survive(later, earlier, source)
-  support_is_withdrawn(later, earlier, source)
-  losses_were_foretold(later, earlier, source)
+// The loss is the impact, with ids for its numbers.
+spec fn Graph.names_loss(self, loss: Loss, impact: network.Impact) -> Bool {
+  @place(loss.claim_id) == impact.claim_node
+    and @are_numbers(impact.lost, loss.lost)
+    and loss.standing_count == impact.standing_count
+}
+
+// The retraction has a loss for each impact that lost something, and an id for each of the others.
+spec fn Graph.names(self, retraction: Retraction, impacts: [network.Impact]) -> Bool {
+  harmed = impacts.filter(impact => not impact.lost.is_empty())
+  retraction.affected.size == harmed.size
+    and (every i in 0..harmed.size { @names_loss(retraction.affected[i], harmed[i]) })
+    and are_named(self, impacts.filter(impact => impact.lost.is_empty()), retraction.unharmed)
+}
+
+// The retractions name the impacts of the first turns.
+spec fn Graph.names_each(self, retractions: [Retraction], impacts: [List<network.Impact>]) -> Bool {
+  retractions.size <= impacts.size
+    and every turn in 0..retractions.size { @names(retractions[turn], impacts[turn]) }
+}
+
+// A loss has just the origins that its claim lost, and counts those that are left.
+proof fn loss_is_exact(graph: Graph, earlier: Graph, loss: Loss, impact: network.Impact) {
+  require identical(graph.descriptions, earlier.descriptions), graph.names_loss(loss, impact)
+  require graph.network.is_kind(impact.claim_node, :claim)
+  require network.is_exact(impact, earlier.network, graph.network)
+  claim tells_loss(loss, earlier, graph)
+
+  count_shows_support(graph, loss.claim_id)
+  prove every i in 0..loss.lost.size {
+    earlier.supports(loss.lost[i], loss.claim_id)
+      and not graph.supports(loss.lost[i], loss.claim_id)
+  } by {
+    prove impact.lost.has(impact.lost[i])
+  }
+}
+
+spec fn tells_loss(loss: Loss, earlier: Graph, later: Graph) -> Bool {
+  later.is_kind(loss.claim_id, :claim)
+    and are_distinct(loss.lost)
+    and loss.standing_count == later.origin_count(loss.claim_id)
+    and (loss.standing_count > 0) == (any origin: Text { later.supports(origin, loss.claim_id) })
+    and every origin: Text {
+      loss.lost.has(origin)
+        == (earlier.supports(origin, loss.claim_id) and not later.supports(origin, loss.claim_id))
+    }
+}
+
+// What's exact of numbered records is still exact when they're named.
+proof fn named_is_exact(
+  graph: Graph,
+  earlier: Graph,
+  source: Str,
+  impacts: [network.Impact],
+  retraction: Retraction,
+) {
+  require is_marked(graph, earlier, source), graph.names(retraction, impacts)
+  require network.are_impacts(impacts, graph.place(source), earlier.network, graph.network)
+  claim retraction.is_exact(source, earlier, graph)
+
+  affected = retraction.affected
+  unharmed = retraction.unharmed
+  harmed = impacts.filter(impact => not impact.lost.is_empty())
+  losses_are_listed(graph, earlier, source, impacts)
+
+  // Each loss is true, and no impact that lost something is left out.
+  prove every i in 0..affected.size {
+    tells_loss(affected[i], earlier, graph) and not affected[i].lost.is_empty()
+  } by {
+    prove impacts.has(harmed[i])
+    loss_is_exact(graph, earlier, affected[i], harmed[i])
+  }
+
+  prove every impact in harmed {
+    affected.any(loss => graph.place(loss.claim_id) == impact.claim_node)
+  }
+
+  prove retraction.has_just_losses(earlier, graph)
+  prove retraction.has_true_counts(graph)
+
+  // The others are the claims that kept their origins.
+  prove every impact in impacts {
+    impact.lost.is_empty()
+      == graph.keeps_origins(graph.descriptions.key_at(impact.claim_node), earlier)
+  } by {
+    nothing_lost_keeps_origins(graph, earlier, impact)
+  }
+
+  spared = impacts.filter(impact => impact.lost.is_empty())
+  prove every id: Text {
+    unharmed.has(id) == spared.any(impact => impact.claim_node == graph.place(id))
+  }
+
+  prove retraction.has_just_unharmed(source, earlier, graph)
+  lists_are_ordered(graph, impacts, affected.map(loss => loss.claim_id), unharmed)
+  prove retraction.is_in_order(graph)
+}
+
+// A turn retracts its own source and nothing else, so its named impacts are exact.
+proof fn turn_is_exact(
+  start: Graph,
+  sources: [Text],
+  nodes: [Size],
+  turn: Int,
+  impacts: [network.Impact],
+  retraction: Retraction,
+) {
+  require 0 <= turn < sources.size, start.can_retract(sources[turn])
+  require start.are_numbers(nodes, sources), start.names(retraction, impacts)
+  require network.are_impacts(
+    impacts,
+    nodes[turn],
+    start.network.without(nodes[..turn]),
+    start.network.without(nodes[..turn + 1]),
+  )
+
+  spec earlier = start.without(sources[..turn])
+  spec later = start.without(sources[..turn + 1])
+  claim retraction.is_exact(sources[turn], earlier, later)
+    and later.is_after(sources[turn], earlier)
+
+  prove sources[..turn].map(id => Size(start.place(id))) == nodes[..turn]
+  prove sources[..turn + 1].map(id => Size(start.place(id))) == nodes[..turn + 1]
+  prove is_marked(later, earlier, sources[turn])
+  mark_is_enough(later, earlier, sources[turn])
+  prove later.names(retraction, impacts)
+  named_is_exact(later, earlier, sources[turn], impacts, retraction)
+}
+
+// The named impacts of each turn are exact, on the graph that the earlier turns left.
+proof fn turns_are_exact(
+  graph: Graph,
+  start: Graph,
+  sources: [Text],
+  nodes: [Size],
+  impacts: [List<network.Impact>],
+  retractions: [Retraction],
+) {
+  require identical(graph, Graph { ..start, network: start.network.without(nodes) })
+  require start.are_numbers(nodes, sources), every source in sources { start.can_retract(source) }
+  require start.network.are_impacts_in_turn(impacts, nodes)
+  require retractions.size == sources.size, graph.names_each(retractions, impacts)
+  claim identical(graph, start.without(sources))
+  claim every turn, source in sources {
+    earlier = start.without(sources[..turn])
+    later = start.without(sources[..turn + 1])
+    retractions[turn].is_exact(source, earlier, later) and later.is_after(source, earlier)
+  }
+
+  prove sources.map(id => Size(start.place(id))) == nodes
+  prove every turn, source in sources {
+    earlier = start.without(sources[..turn])
+    later = start.without(sources[..turn + 1])
+    retractions[turn].is_exact(source, earlier, later) and later.is_after(source, earlier)
+  } by {
+    prove start.names(retractions[turn], impacts[turn])
+    turn_is_exact(start, sources, nodes, turn, impacts[turn], retractions[turn])
+  }
 }
