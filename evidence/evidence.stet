@@ -295,6 +295,13 @@ internal fn Graph.is_source(self, id: Str) -> Bool {
   @descriptions.position(id) is some(node) and @network.kinds[node] != :claim
 }
 
+// Returns each size that some id has, in bytes.
+internal fn Graph.id_sizes(self) -> Set<Int> {
+  var sizes = Set<Int>()
+  for id, _ in @descriptions { sizes.add(id.size) }
+  sizes
+}
+
 fn Graph.number(self, id: Str) -> Size fails Problem {
   @descriptions.position(id) else fail :unknown_id(id)
 }

@@ -10,7 +10,7 @@
 
 pub module
 
-part proofs/records
+part record_line, proofs/records
 
 import unicode
 import ./evidence { Graph, Kind, Problem }
@@ -78,22 +78,23 @@ fn load_lines(lines: [Str]) -> Graph fails BadLine {
   // A line can name any of its records, and no id cuts that line short.
   claim if succeeds { can_name_all(result) }
 
-  var graph = Graph.new(), id_sizes = Set<Int>()
+  var graph = Graph.new()
 
   // The records are all added first, so that a line can name one that's further down.
   for index, line in lines {
     invariant every done in lines[..index] { has_record(graph, done) }
     invariant adds_only_links(graph, Graph.new(), []) and can_name_all(graph)
 
-    at_line(index, () => read_record(edit graph, edit id_sizes, line))
+    at_line(index, () => read_record(edit graph, line))
   }
 
+  arrows = ArrowCheck(graph)
   for index, line in lines {
     invariant every each in lines { has_record(graph, each) }
     invariant every done in lines[..index] { has_links(graph, done) }
     invariant adds_only_links(graph, Graph.new(), lines) and can_name_all(graph)
 
-    at_line(index, () => read_links(edit graph, id_sizes, line))
+    at_line(index, () => link_or_refuse_arrow(edit graph, arrows, line))
   }
 
   graph
@@ -112,7 +113,7 @@ fn at_line(index: Int, read_line: fn() fails Mistake | Problem) fails BadLine {
 }
 
 // Adds the line's record, if it has one, and checks its keyword.
-fn read_record(edit graph: Graph, edit id_sizes: Set<Int>, line: Str) {
+fn read_record(edit graph: Graph, line: Str) {
   claim if succeeds { has_record(graph, line) and keeps_records(graph, old graph) }
   claim if succeeds { adds_only_links(graph, old graph, []) }
   claim if succeeds and can_name_all(old graph) { can_name_all(graph) }
@@ -121,7 +122,7 @@ fn read_record(edit graph: Graph, edit id_sizes: Set<Int>, line: Str) {
   (keyword, rest) = cut_word(line)
   if keyword.is_empty() or keyword.starts_with("#") { return }
   if Kind.from_name(keyword) is some(kind) {
-    add_record(edit graph, edit id_sizes, kind, rest)
+    add_record(edit graph, kind, rest)
   } else if not is_keyword(keyword) {
     fail Mistake.unknown_keyword(keyword)
   }
@@ -142,9 +143,9 @@ fn is_keyword(word: Str) -> Bool {
   Kind.from_name(word) is not none or word == "cite" or word == "retract"
 }
 
-// Applies the line's citations or retractions, if it has any. A citation on a record's line would
-// be lost, so it's refused.
-fn read_links(edit graph: Graph, id_sizes: Set<Int>, line: Str) {
+// Does the part of a line that needs all the records: it applies a line of citations or
+// retractions, and refuses a record's line that has an arrow to a source.
+fn link_or_refuse_arrow(edit graph: Graph, arrows: ArrowCheck, line: Str) {
   claim if succeeds {
     has_links(graph, line) and keeps_records(graph, old graph) and keeps_links(graph, old graph)
   }
@@ -155,57 +156,7 @@ fn read_links(edit graph: Graph, id_sizes: Set<Int>, line: Str) {
   (keyword, rest) = cut_word(line)
   if keyword == "cite" { add_citations(edit graph, words_before_comment(rest)) }
   if keyword == "retract" { add_retractions(edit graph, words_before_comment(rest)) }
-  if Kind.from_name(keyword) is not none and points_at_source(graph, id_sizes, rest) {
-    fail Mistake.malformed(cite_usage)
-  }
-}
-
-fn add_record(edit graph: Graph, edit id_sizes: Set<Int>, kind: Kind, rest: Str) {
-  (id, description) = cut_word(rest)
-  if id.is_empty() { fail Mistake.malformed("{kind.name} ID DESCRIPTION") }
-
-  // This was meant as a citation, which would be lost if it were taken for an id or a description.
-  if has_loose_arrow(id) or unicode.trim(description).starts_with("->") {
-    fail Mistake.malformed(cite_usage)
-  }
-
-  graph.add(kind, id, description)
-  id_sizes.add(id.size)
-
-  // Such an id would be printed as another, which names no record if it's copied back to the file.
-  // This comes after `add`, so that an id with a twin is refused by a message that names both.
-  if not looks.is_plain(id) and id.chars.any(c => c.is_unsafe_to_print()) {
-    fail Mistake.unprintable_id(id)
-  }
-
-  // No line could cite or retract it.
-  if id.starts_with("#") { fail Mistake.comment_as_id(id) }
-}
-
-// There's an arrow at one end of the id, or next to a space in it, such as a no-break space.
-fn has_loose_arrow(id: Str) -> Bool {
-  id.contains("->")
-    and unicode.words(id).any(word => word.starts_with("->") or word.ends_with("->"))
-}
-
-// The word after some arrow in the text is a source's id. An id can have arrows of its own, so each
-// arrow in a word is tried with all the rest of that word.
-fn points_at_source(graph: Graph, id_sizes: Set<Int>, text: Str) -> Bool {
-  if not text.contains("->") { return false }
-  var follows_arrow = false
-  for word in unicode.words(text) {
-    if follows_arrow and graph.is_source(word) { return true }
-    var rest = word
-    while rest.cut_text("->").1 is some(target) {
-      // Looking up every target would take quadratic time on a long word that's full of arrows.
-      if id_sizes.has(target.size) and graph.is_source(target) { return true }
-      rest = target
-    }
-
-    follows_arrow = word.ends_with("->")
-  }
-
-  false
+  if Kind.from_name(keyword) is not none { arrows.refuse_any_to_source(graph, rest) }
 }
 
 // A comment starts at a word that begins with `#`, and runs to the end of the line.

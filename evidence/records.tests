@@ -36,6 +36,14 @@ test "each kind of line ending is read, and counts as one line" {
   expect load("claim a{ending}{ending}claim a") fails BadLine { number: 3, .. }
 }
 
+test "only LF, CR LF and CR start a new line's number" {
+  expect line_number_after("") == 1
+  expect line_number_after("a\u{2028}b") == 1
+  expect line_number_after("a\r") == 2
+  expect line_number_after("\n\r") == 3
+  expect line_number_after("a\r\nb\rc\n") == 4
+}
+
 test "a retraction after a line separator isn't lost in a comment" {
   expect complaint("claim c\norigin o\ncite c -> o\n# Withdrawn\u{2028}retract o\n")
     == "line 4: 'retract' follows an unusual line break: replace that with a newline or a space"
@@ -132,6 +140,10 @@ test "any word that begins with # starts a comment" {
 
   expect complaint("retract #1 # withdrawn") == "line 1: expected 'retract SOURCE...'"
   expect complaint("retract zz #1") == "line 1: no record has the id 'zz'"
+}
+
+test "an arrow at the edge of a description ranks above an id that's in use" {
+  expect complaint("origin o\norigin o -> x") == "line 2: expected 'cite ID -> SOURCE...'"
 }
 
 test "an id that begins with # is the last of its record's mistakes" {
