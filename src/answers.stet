@@ -1,8 +1,6 @@
 // Words the library's answers for a person to read.
 
 import evidence { Citation, DeadEnd, Graph, Retraction, WeakPoint }
-import printf
-import unicode
 
 // Every claim, with the number of origins that stand behind it.
 pub fn claims(graph: Graph) -> List<Text> {
@@ -32,8 +30,8 @@ pub fn retract(take graph: Graph, sources: [Text]) -> List<Text> {
 }
 
 // If the file's last line has no end, the suggested line would join it, and could be lost unseen.
-pub fn append_warning(file_text: Str) -> Text? {
-  if file_text.ends_with("\n") or file_text.ends_with("\r") { return none }
+pub fn append_warning(ends_in_newline: Bool) -> Text? {
+  if ends_in_newline { return none }
   "the file has no newline at its end, so add one before the suggested line"
 }
 
@@ -42,12 +40,7 @@ fn describe(source: Str, retraction: Retraction) -> List<Text> {
     "Retracting {source} affects {retraction.affected.size.with_noun("claim", "claims")}.",
   ]
   for loss in retraction.affected {
-    left = if loss.standing_count == 0 {
-      "is now unsupported"
-    } else {
-      "has {origin_count(loss.standing_count)} left"
-    }
-
+    left = what_is_left(loss.standing_count, if_none: "now unsupported")
     lines.push("  {loss.claim_id} loses {loss.lost.join(", ")}, and {left}")
   }
 
@@ -87,12 +80,7 @@ fn citation_line(citation: Citation) -> Text {
 }
 
 fn weak_point_line(point: WeakPoint) -> Text {
-  left = if point.standing_count == 0 {
-    "is unsupported"
-  } else {
-    "has {origin_count(point.standing_count)} left"
-  }
-
+  left = what_is_left(point.standing_count, if_none: "unsupported")
   "without {point.report_id}, it loses {point.lost.join(", ")}, and {left}"
 }
 
@@ -105,28 +93,9 @@ fn dead_end_line(dead_end: DeadEnd) -> Text {
   }
 }
 
-// Records are written by other people, so they mustn't be able to control the terminal.
-pub fn printable(lines: [Text]) -> Text {
-  var output = ""
-  for line in lines {
-    output.add("{printf.replace_control_chars(line.replace("\t", " "))}\n")
-  }
-
-  output
-}
-
-// Writes each character that can't be seen as its code, since it may be what an error is about.
-pub fn with_codes(message: Str) -> Text {
-  var output = ""
-  for c in message.chars {
-    if is_hidden(c) { output.add("<U+{Int(c).hex(4).upper_ascii()}>") } else { output.push_char(c) }
-  }
-
-  output
-}
-
-fn is_hidden(c: Char) -> Bool {
-  unicode.category(c) == :control or unicode.is_default_ignorable(c) or (c.is_space() and c != ' ')
+// Says how many origins a claim has left. `if_none` is what it's called when it has none.
+fn what_is_left(count: Size, if_none: Str) -> Text {
+  if count == 0 { "is {if_none}" } else { "has {origin_count(count)} left" }
 }
 
 fn headline(graph: Graph, id: Str, count: Int) -> Text {

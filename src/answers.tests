@@ -1,5 +1,6 @@
 import random
 import evidence/records
+import ./terminal { printable }
 
 // Either the id can't be printed as it's written or begins with #, and its line is refused, or the
 // line that's suggested retracts it and the other source that's named, and nothing else.

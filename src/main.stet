@@ -6,6 +6,7 @@ import io
 import system
 import evidence/records
 import ./answers
+import ./terminal
 
 // Traces claims to their independent origins.
 data Options { command: Command }
@@ -23,6 +24,8 @@ Options is cli.Cli { command as "COMMAND" }
 // `lines` are for standard output, and `warning` is for standard error.
 data Answer { lines: List<Text>, warning: Text? = none }
 
+data Loaded { graph: evidence.Graph, ends_in_newline: Bool }
+
 data NotUtf8 { file_name: Text, line_number: Int }
 
 fn read_text(file: cli.File) -> Text {
@@ -35,40 +38,47 @@ fn read_text(file: cli.File) -> Text {
   contents.into_text() else panic("no byte is invalid")
 }
 
-fn load(file: cli.File) -> evidence.Graph { records.load(read_text(file)) }
+fn load(file: cli.File) -> Loaded {
+  text = read_text(file)
+  Loaded {
+    graph: records.load(text),
+    ends_in_newline: text.ends_with("\n") or text.ends_with("\r"),
+  }
+}
 
 fn answer(command: Command) -> Answer {
   match command {
-    :claims(file) => Answer { lines: answers.claims(load(file)) }
-    :trace(file, id) => Answer { lines: answers.trace(load(file), id) }
+    :claims(file) => Answer { lines: answers.claims(load(file).graph) }
+    :trace(file, id) => Answer { lines: answers.trace(load(file).graph, id) }
     :retract(file, sources) => {
-      text = read_text(file)
-      warning = answers.append_warning(text)
-      Answer { lines: answers.retract(records.load(text), sources), warning }
+      Loaded { graph, ends_in_newline } = load(file)
+      warning = answers.append_warning(ends_in_newline)
+      Answer { lines: answers.retract(graph, sources), warning }
     }
-    :explain(file, ids) => Answer { lines: answers.explain(load(file), ids) }
+    :explain(file, ids) => Answer { lines: answers.explain(load(file).graph, ids) }
   }
 }
 
-fn report(exit_code: u8, message: Str) -> u8 {
-  io.report(exit_code, "evidence: {system.unquoted_line(answers.with_codes(message))}")
+// Prints an error, and returns the exit code.
+fn complain(exit_code: u8, message: Str) -> u8 {
+  io.report(exit_code, "evidence: {system.unquoted_line(terminal.with_codes(message))}")
 }
 
 fn main() -> u8 {
-  options = cli.read<Options>("evidence") catch e { return report(2, "{e} (see --help)") }
+  options = cli.read<Options>("evidence") catch e { return complain(2, "{e} (see --help)") }
 
   reply = answer(options.command) catch e {
     return match e {
-      records.BadLine(line) => report(1, "{line}")
-      evidence.Problem(problem) => report(1, "{problem}")
+      records.BadLine(line) => complain(1, "{line}")
+      evidence.Problem(problem) => complain(1, "{problem}")
       NotUtf8(bad) =>
-        report(2, "{quoted_line(bad.file_name)}: line {bad.line_number} isn't UTF-8 text")
-      io.Error(error) => report(2, "{error}")
+        complain(2, "{quoted_line(bad.file_name)}: line {bad.line_number} isn't UTF-8 text")
+      io.Error(error) => complain(2, "{error}")
     }
   }
 
-  io.with_stdout(add => add(answers.printable(reply.lines))) catch e {
-    return report(3, "the output is incomplete: {e}")
+  io.with_stdout(add => add(terminal.printable(reply.lines))) catch e {
+    return complain(3, "the output is incomplete: {e}")
   }
 
   if reply.warning is some(warning) { io.print_error("evidence: {warning}") }
