@@ -15,28 +15,34 @@ fn rumor() -> Graph {
   graph
 }
 
-test "five articles that repeat one rumor are one source" {
-  expect rumor().origins("cracks") == ["tip"]
-  expect rumor().trails("cracks") == [Trail { origin: "tip", ids: ["cracks", "c", "tip"] }]
-}
-
-test "five articles with a witness each are five sources" {
+// The claim "c" cites "b" and then "a". The ids, the order of the records and the trails' last
+// citations would all put "a" first.
+fn tie() -> Graph {
   var graph = Graph.new()
-  graph.add(:claim, "cracks")
-  for n in 1..=5 {
-    graph.add(:report, "article{n}")
-    graph.add(:origin, "witness{n}")
-    graph.cite("cracks", "article{n}")
-    graph.cite("article{n}", "witness{n}")
+  graph.add(:claim, "c")
+  for id in ["a", "b"] { graph.add(:report, id) }
+  for id in ["x", "y", "z"] { graph.add(:origin, id) }
+  for (from, to) in [("a", "x"), ("a", "y"), ("b", "z"), ("b", "y"), ("c", "b"), ("c", "a")] {
+    graph.cite(from, to)
   }
 
-  expect graph.origins("cracks") == ["witness1", "witness2", "witness3", "witness4", "witness5"]
+  graph
 }
 
-test "a source can be traced too" {
-  expect rumor().trails("a") == [Trail { origin: "tip", ids: ["a", "b", "c", "tip"] }]
-  expect rumor().trails("tip") == [Trail { origin: "tip", ids: ["tip"] }]
+// The claim "c" has two of its three origins through "wire" alone.
+fn shared_wire() -> Graph {
+  var graph = Graph.new()
+  graph.add(:claim, "c")
+  for id in ["a", "b", "wire"] { graph.add(:report, id) }
+  for id in ["x", "y", "z"] { graph.add(:origin, id) }
+  for (from, sources) in [("c", "a b a"), ("a", "wire z"), ("b", "wire"), ("wire", "y x")] {
+    for to in sources.words() { graph.cite(from, to) }
+  }
+
+  graph
 }
+
+// Records and citations
 
 test "records can be read back" {
   graph = rumor()
@@ -99,6 +105,42 @@ test "a citation that's repeated leaves nothing more to search" {
   expect graph == rumor()
 }
 
+// Origins and trails
+
+test "five articles that repeat one rumor are one source" {
+  expect rumor().origins("cracks") == ["tip"]
+  expect rumor().trails("cracks") == [Trail { origin: "tip", ids: ["cracks", "c", "tip"] }]
+}
+
+test "five articles with a witness each are five sources" {
+  var graph = Graph.new()
+  graph.add(:claim, "cracks")
+  for n in 1..=5 {
+    graph.add(:report, "article{n}")
+    graph.add(:origin, "witness{n}")
+    graph.cite("cracks", "article{n}")
+    graph.cite("article{n}", "witness{n}")
+  }
+
+  expect graph.origins("cracks") == ["witness1", "witness2", "witness3", "witness4", "witness5"]
+}
+
+test "a source can be traced too" {
+  expect rumor().trails("a") == [Trail { origin: "tip", ids: ["a", "b", "c", "tip"] }]
+  expect rumor().trails("tip") == [Trail { origin: "tip", ids: ["tip"] }]
+}
+
+test "of equally short trails, the one with the earlier citation where they part wins" {
+  var graph = tie()
+  expect graph.trails("c").map(trail => trail.ids.join(" ")) == ["c b z", "c b y", "c a x"]
+
+  // A citation that's repeated keeps its first place.
+  graph.cite("c", "b")
+  expect graph.trails("c") == tie().trails("c")
+}
+
+// Retractions
+
 test "a circle can't keep a claim alive once its origin is retracted" {
   var graph = rumor()
   loss = Loss { claim_id: "cracks", lost: ["tip"], standing_count: 0 }
@@ -115,6 +157,13 @@ test "a claim keeps an origin until its last trail there is cut" {
     == [Loss { claim_id: "cracks", lost: ["tip"], standing_count: 0 }]
 }
 
+test "lost origins are listed in the order that the claim had them" {
+  var graph = tie()
+  graph.mark_retracted("a")
+  expect graph.retract("b").affected
+    == [Loss { claim_id: "c", lost: ["z", "y"], standing_count: 0 }]
+}
+
 test "retracting no sources changes nothing" {
   var graph = rumor()
   expect graph.retract_each([]).is_empty()
@@ -129,51 +178,10 @@ test "citing a source after its retraction gives no support" {
   expect graph.origins("closure").is_empty()
 }
 
-// The claim "c" cites "b" and then "a". The ids, the order of the records and the trails' last
-// citations would all put "a" first.
-fn tie() -> Graph {
-  var graph = Graph.new()
-  graph.add(:claim, "c")
-  for id in ["a", "b"] { graph.add(:report, id) }
-  for id in ["x", "y", "z"] { graph.add(:origin, id) }
-  for (from, to) in [("a", "x"), ("a", "y"), ("b", "z"), ("b", "y"), ("c", "b"), ("c", "a")] {
-    graph.cite(from, to)
-  }
-
-  graph
-}
-
-test "of equally short trails, the one with the earlier citation where they part wins" {
-  var graph = tie()
-  expect graph.trails("c").map(trail => trail.ids.join(" ")) == ["c b z", "c b y", "c a x"]
-
-  // A citation that's repeated keeps its first place.
-  graph.cite("c", "b")
-  expect graph.trails("c") == tie().trails("c")
-}
-
-test "lost origins are listed in the order that the claim had them" {
-  var graph = tie()
-  graph.mark_retracted("a")
-  expect graph.retract("b").affected
-    == [Loss { claim_id: "c", lost: ["z", "y"], standing_count: 0 }]
-}
-
-// The claim "c" has two of its three origins through "wire" alone.
-fn wire_story() -> Graph {
-  var graph = Graph.new()
-  graph.add(:claim, "c")
-  for id in ["a", "b", "wire"] { graph.add(:report, id) }
-  for id in ["x", "y", "z"] { graph.add(:origin, id) }
-  for (from, sources) in [("c", "a b a"), ("a", "wire z"), ("b", "wire"), ("wire", "y x")] {
-    for to in sources.words() { graph.cite(from, to) }
-  }
-
-  graph
-}
+// Explanations
 
 test "an explanation foretells a retraction, and changes nothing" {
-  graph = wire_story()
+  graph = shared_wire()
   expect graph.explain("c") == Explanation {
     origins: ["z", "y", "x"],
     citations: [:report("a", ["z", "y", "x"]), :report("b", ["y", "x"])],
@@ -184,20 +192,20 @@ test "an explanation foretells a retraction, and changes nothing" {
     dead_ends: [],
   }
 
-  expect graph == wire_story()
+  expect graph == shared_wire()
   var later = copy graph
   expect later.retract("wire").affected
     == [Loss { claim_id: "c", lost: ["y", "x"], standing_count: 1 }]
 }
 
 test "only a claim can be explained" {
-  expect wire_story().explain("wire") fails :not_a_claim("wire")
-  expect wire_story().explain("x") fails :not_a_claim("x")
-  expect wire_story().explain("zz") fails :unknown_id("zz")
+  expect shared_wire().explain("wire") fails :not_a_claim("wire")
+  expect shared_wire().explain("x") fails :not_a_claim("x")
+  expect shared_wire().explain("zz") fails :unknown_id("zz")
 }
 
 test "a claim that has support can have a dead end too, until the circle cites something else" {
-  var graph = wire_story()
+  var graph = shared_wire()
   for id in ["p", "q"] { graph.add(:report, id) }
   for (from, to) in [("wire", "q"), ("q", "p"), ("p", "q")] { graph.cite(from, to) }
   expect graph.explain("c").dead_ends == [:circle(["p", "q"])]

@@ -1,9 +1,9 @@
 import ./evidence { Record }
+import ./tests/helpers { complaint }
 
-fn complaint(text: Str) -> Text {
-  _ = load(text) catch e { return "{e}" }
-  "none"
-}
+// Records and lines
+
+test "an empty file has no records" { expect load("").ids(:claim).is_empty() }
 
 test "a line can name records that come later" {
   graph = load("""
@@ -49,7 +49,7 @@ test "a retraction after a line separator isn't lost in a comment" {
     == "line 4: 'retract' follows an unusual line break: replace that with a newline or a space"
 }
 
-test "an empty file has no records" { expect load("").ids(:claim).is_empty() }
+// Mistakes, and how they rank
 
 table Wrong         | line: Str          | reason: Str {
   keyword           | "Claim d"          | "expected claim, report, origin, cite or retract, but found 'Claim'"
@@ -71,6 +71,35 @@ test "a mistake is reported with its line" {
   wrong = each(Wrong.all)
   expect complaint("claim c\nreport r\norigin o\n{wrong.line}\n") == "line 4: {wrong.reason}"
 }
+
+test "any text either loads or is refused" (start: Text, rest: Text, wrong: Wrong) {
+  _ = complaint("claim c\nreport r\norigin o\n{start}{wrong.line}{rest}")
+}
+
+test "a mistake in a keyword or a record is pointed out before one in a citation" {
+  expect load("cite a -> b\nretract b\nclaim\nClaim a") fails BadLine { number: 3, .. }
+  expect load("claim a\nretract b\ncite a -> b") fails BadLine { number: 2, .. }
+}
+
+test "an arrow at the edge of a description ranks above an id that's in use" {
+  expect complaint("origin o\norigin o -> x") == "line 2: expected 'cite ID -> SOURCE...'"
+}
+
+test "an id that begins with # is the last of its record's mistakes" {
+  expect complaint("origin #1 -> o") == "line 1: expected 'cite ID -> SOURCE...'"
+  expect load("origin \u{200b}#1\norigin #1") fails BadLine {
+    number: 2,
+    mistake: :refused(:look_alike(_, _)),
+  }
+
+  expect load("origin #1\u{1b}") fails BadLine { number: 1, mistake: :unprintable_id(_) }
+  expect load("retract zz\norigin o\norigin #1 Seen -> o\nbogus") fails BadLine {
+    number: 3,
+    mistake: :comment_as_id("#1"),
+  }
+}
+
+// Arrows on a record's line
 
 test "a citation on a record's line isn't lost after a no-break space" {
   expect complaint("claim c\norigin o\ncite c -> r\nreport r \u{a0}-> o\n")
@@ -101,14 +130,7 @@ test "an arrow is only text until it points at a source" {
   expect complaint("{text}\norigin 7") == "line 1: expected 'cite ID -> SOURCE...'"
 }
 
-test "any text either loads or is refused" (start: Text, rest: Text, wrong: Wrong) {
-  _ = complaint("claim c\nreport r\norigin o\n{start}{wrong.line}{rest}")
-}
-
-test "a mistake in a keyword or a record is pointed out before one in a citation" {
-  expect load("cite a -> b\nretract b\nclaim\nClaim a") fails BadLine { number: 3, .. }
-  expect load("claim a\nretract b\ncite a -> b") fails BadLine { number: 2, .. }
-}
+// Comments
 
 test "a source that's only mentioned in a comment isn't retracted" {
   graph = load("""
@@ -140,22 +162,4 @@ test "any word that begins with # starts a comment" {
 
   expect complaint("retract #1 # withdrawn") == "line 1: expected 'retract SOURCE...'"
   expect complaint("retract zz #1") == "line 1: no record has the id 'zz'"
-}
-
-test "an arrow at the edge of a description ranks above an id that's in use" {
-  expect complaint("origin o\norigin o -> x") == "line 2: expected 'cite ID -> SOURCE...'"
-}
-
-test "an id that begins with # is the last of its record's mistakes" {
-  expect complaint("origin #1 -> o") == "line 1: expected 'cite ID -> SOURCE...'"
-  expect load("origin \u{200b}#1\norigin #1") fails BadLine {
-    number: 2,
-    mistake: :refused(:look_alike(_, _)),
-  }
-
-  expect load("origin #1\u{1b}") fails BadLine { number: 1, mistake: :unprintable_id(_) }
-  expect load("retract zz\norigin o\norigin #1 Seen -> o\nbogus") fails BadLine {
-    number: 3,
-    mistake: :comment_as_id("#1"),
-  }
 }

@@ -3,6 +3,7 @@
 import evidence { Graph, Kind }
 import random
 import evidence/records { BadLine, Mistake }
+import ./helpers { complaint, pick, refusal }
 
 // These ids are easily confused with each other, or with the file's own words.
 table Name   | kind: Kind | id: Str {
@@ -52,8 +53,6 @@ type Line =
   | commented_out(Text)
   | blank
   | garbled(Garble)
-
-fn pick<T: Copy>(edit rng: random.Rng, choices: [T]) -> T { choices[rng.below(choices.size)] }
 
 fn some_ids(edit rng: random.Rng, names: [Name], most: Int) -> Ids {
   var ids = List<Text>()
@@ -163,6 +162,8 @@ fn expect_same_graph(text: Str, lines: [Line]) {
   }
 }
 
+// Files that load
+
 test "a file gives the graph that its entries give as calls" (seed: u64) {
   var rng = random.new(seed)
   for _ in 0..5 {
@@ -170,6 +171,64 @@ test "a file gives the graph that its entries give as calls" (seed: u64) {
     expect_same_graph(write(edit rng, lines), lines)
   }
 }
+
+test "the order of a file's lines changes no record's origins" (seed: u64) {
+  var rng = random.new(seed), lines = valid_lines(edit rng)
+  first = records.load(write(edit rng, lines))
+  rng.shuffle(edit lines)
+  second = records.load(write(edit rng, lines))
+  for name in file_names {
+    expect first.origins(name.id).sorted() == second.origins(name.id).sorted()
+  }
+}
+
+// Mistakes
+
+// Each line that can't be right in a file of `valid_lines`, with the mistake that it makes. A bad
+// source is tried first, last and between good ones.
+fn bad_lines() -> List<(Line, Mistake)> {
+  var bad: List<(Line, Mistake)> = [
+    (:cite("missing", ["cc"]), :refused(:unknown_id("missing"))),
+    (:cite("retract", ["cc"]), :refused(:origin_cites("retract"))),
+    (:cite("#1", ["cc"]), :malformed("cite ID -> SOURCE...")),
+    (:cite("c", ["#1", "cc"]), :malformed("cite ID -> SOURCE...")),
+    (:retract(["#1", "cc"]), :malformed("retract SOURCE...")),
+  ]
+  for position in 0..3 {
+    var sources: List<Text> = ["C", "cc", "retract"]
+    sources[position] = "Cc"
+    bad.push((:cite("c", sources), :refused(:unknown_id("Cc"))))
+    bad.push((:retract(sources), :refused(:unknown_id("Cc"))))
+    sources[position] = "c#1"
+    bad.push((:cite("c", sources), :refused(:claim_is_cited("c#1"))))
+    bad.push((:retract(sources), :refused(:not_a_source("c#1"))))
+  }
+
+  for garble in Garble.all { bad.push((:garbled(garble), garble.mistake)) }
+  bad
+}
+
+test "a bad line is pointed out, wherever it is" (seed: u64) {
+  var rng = random.new(seed)
+  valid = valid_lines(edit rng)
+  for (line, mistake) in bad_lines() {
+    at = rng.below(valid.size + 1)
+    text = write(edit rng, valid[..at] + [line] + valid[at..])
+    expect refusal(text) == BadLine { number: at + 1, mistake }
+  }
+}
+
+test "an id that's used twice is pointed out at its second line" (seed: u64, kind: Kind) {
+  var rng = random.new(seed), lines = valid_lines(edit rng)
+  name = pick(edit rng, file_names)
+  lines.insert(rng.below(lines.size + 1), :record(kind, name.id, :empty))
+  second = lines.find_last_where(line => line is :record(_, id, _) and id == name.id)
+    else panic("it was just inserted")
+  expect refusal(write(edit rng, lines))
+    == BadLine { number: second + 1, mistake: :refused(:duplicate_id(name.id)) }
+}
+
+// Comments, and ids that could be taken for one
 
 test "the first id that would start a comment is pointed out, cited or not" (seed: u64) {
   var rng = random.new(seed)
@@ -179,7 +238,7 @@ test "the first id that would start a comment is pointed out, cited or not" (see
     text = write(edit rng, lines)
     if lines.find_where(line => line is :record(_, id, _) and id.starts_with("#")) is some(at) {
       id = words_of(lines[at])[1]
-      expect refusal(text).map(bad_line => "{bad_line}")
+      expect complaint(text)
         == "line {at + 1}: the id '{id}' can't begin with '#', which starts a comment"
     } else {
       expect_same_graph(text, lines)
@@ -216,49 +275,11 @@ test "any source that loads can be cited and retracted by its id, but not by a c
   }
 }
 
-test "the order of a file's lines changes no record's origins" (seed: u64) {
-  var rng = random.new(seed), lines = valid_lines(edit rng)
-  first = records.load(write(edit rng, lines))
-  rng.shuffle(edit lines)
-  second = records.load(write(edit rng, lines))
-  for name in file_names {
-    expect first.origins(name.id).sorted() == second.origins(name.id).sorted()
-  }
+test "an arrow in a comment is only text" {
+  expect records.load("origin o\n# report r Seen -> o").ids(:report).is_empty()
 }
 
-// Each line that can't be right in a file of `valid_lines`, with the mistake that it makes. A bad
-// source is tried first, last and between good ones.
-fn bad_lines() -> List<(Line, Mistake)> {
-  var bad: List<(Line, Mistake)> = [
-    (:cite("missing", ["cc"]), :refused(:unknown_id("missing"))),
-    (:cite("retract", ["cc"]), :refused(:origin_cites("retract"))),
-    (:cite("#1", ["cc"]), :malformed("cite ID -> SOURCE...")),
-    (:cite("c", ["#1", "cc"]), :malformed("cite ID -> SOURCE...")),
-    (:retract(["#1", "cc"]), :malformed("retract SOURCE...")),
-  ]
-  for position in 0..3 {
-    var sources: List<Text> = ["C", "cc", "retract"]
-    sources[position] = "Cc"
-    bad.push((:cite("c", sources), :refused(:unknown_id("Cc"))))
-    bad.push((:retract(sources), :refused(:unknown_id("Cc"))))
-    sources[position] = "c#1"
-    bad.push((:cite("c", sources), :refused(:claim_is_cited("c#1"))))
-    bad.push((:retract(sources), :refused(:not_a_source("c#1"))))
-  }
-
-  for garble in Garble.all { bad.push((:garbled(garble), garble.mistake)) }
-  bad
-}
-
-test "a bad line is pointed out, wherever it is" (seed: u64) {
-  var rng = random.new(seed)
-  valid = valid_lines(edit rng)
-  for (line, mistake) in bad_lines() {
-    at = rng.below(valid.size + 1)
-    text = write(edit rng, valid[..at] + [line] + valid[at..])
-    expect refusal(text) == BadLine { number: at + 1, mistake }
-  }
-}
+// Arrows on a record's line
 
 // A word processor or a keyboard might give any of these.
 const spaces: List<Text> = ["", " ", "\t", "\u{a0}", "\u{2009}", "\u{202f}", "\u{3000}"]
@@ -324,19 +345,7 @@ test "an arrow that points at a source ranks as a mistake in a citation" {
   expect refusal("origin o\n{arrow}\n{each("claim", "claim o", "Claim c")}")?.number == 3
 }
 
-test "an arrow in a comment is only text" {
-  expect records.load("origin o\n# report r Seen -> o").ids(:report).is_empty()
-}
-
-test "an id that's used twice is pointed out at its second line" (seed: u64, kind: Kind) {
-  var rng = random.new(seed), lines = valid_lines(edit rng)
-  name = pick(edit rng, file_names)
-  lines.insert(rng.below(lines.size + 1), :record(kind, name.id, :empty))
-  second = lines.find_last_where(line => line is :record(_, id, _) and id == name.id)
-    else panic("it was just inserted")
-  expect refusal(write(edit rng, lines))
-    == BadLine { number: second + 1, mistake: :refused(:duplicate_id(name.id)) }
-}
+// Unusual line breaks
 
 // Unicode's line breaks other than CR and LF. Some editors start a new line at them, and some
 // don't.
@@ -400,9 +409,4 @@ test "a line break in a comment after an entry is refused just when a keyword fo
 
 test "a page break can come before an entry" {
   expect records.load("claim a\n\u{c}claim b\n\u{c}\nclaim c").ids(:claim) == ["a", "b", "c"]
-}
-
-fn refusal(text: Str) -> BadLine? {
-  _ = records.load(text) catch bad_line { return bad_line }
-  none
 }

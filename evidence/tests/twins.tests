@@ -4,6 +4,7 @@
 import evidence { Graph, Kind }
 import random
 import evidence/records { BadLine }
+import ./helpers { pick }
 
 // What a reader sees, and the ways to spell it. Some of these are alike, but aren't to be confused.
 table Glyph | spellings: List<Text> {
@@ -29,8 +30,6 @@ const undrawn: List<Text> = [
   "\u{e0041}",
 ]
 
-fn pick<T: Copy>(edit rng: random.Rng, choices: [T]) -> T { choices[rng.below(choices.size)] }
-
 // An id as it's read, which has no space at either end. It may be empty.
 fn some_reading(edit rng: random.Rng) -> List<Glyph> {
   letters = Glyph.all.filter(glyph => glyph != :space)
@@ -55,7 +54,7 @@ fn spell(edit rng: random.Rng, reading: [Glyph]) -> Text {
   id
 }
 
-fn refusal(edit graph: Graph, kind: Kind, id: Str) -> Text? {
+fn try_to_add(edit graph: Graph, kind: Kind, id: Str) -> Text? {
   graph.add(kind, id) catch problem { return "{problem}" }
   none
 }
@@ -67,7 +66,7 @@ test "a record is refused just when its id reads like an earlier one, which is n
     id = spell(edit rng, reading)
     kind = pick(edit rng, Kind.all)
     before = copy graph
-    problem = refusal(edit graph, kind, id)
+    problem = try_to_add(edit graph, kind, id)
     if added.get(reading) is some(twin) {
       reason = if twin == id {
         "is already in use"
