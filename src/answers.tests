@@ -1,6 +1,7 @@
 import random
 import evidence/records
 import ./terminal { printable }
+import ./tests/helpers { suggested_line }
 
 // Either the id can't be printed as it's written or begins with #, and its line is refused, or the
 // line that's suggested retracts it and the other source that's named, and nothing else.
@@ -12,7 +13,7 @@ fn expect_suggestion_works(id: Str) {
   }
 
   output = printable(retract(records.load(text), [id, "first"]))
-  graph = records.load("{text}{output.cut_text("add the line: ").1 else ""}")
+  graph = records.load("{text}{suggested_line(output)}")
   expect graph.ids(:origin).filter(origin => graph.origins(origin).is_empty()) == ["first", id]
 }
 
@@ -38,7 +39,7 @@ test "it does so wherever it has an id that could be taken for a comment" {
   for at in [each(0..4), each(0..4), each(0..4)] { named.push_unique(ids[at]) }
 
   output = printable(retract(records.load(text), named))
-  graph = records.load("{text}{output.cut_text("add the line: ").1 else ""}")
+  graph = records.load("{text}{suggested_line(output)}")
   for id in ids { expect graph.get(id)?.is_retracted == named.has(id) }
 }
 

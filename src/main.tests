@@ -1,18 +1,19 @@
 // These tests run the real main on a simulated machine.
 
 import shlex
-import server/scenarios { CommandResult, read_file, run_command, write_file }
+import server/scenarios { CommandResult, read_file, run_command }
+import ./tests/helpers { bridge, prints, refuses, suggested_line }
 
-const bridge: Str = embed "../demo/bridge.txt"
+// Runs a command beside a file named FILE, which has these contents. No command may change it.
+pub fn run_on(contents: [u8], command: Str) -> CommandResult {
+  var result = CommandResult {}
+  scenarios.run(main, autostart: false, files: [("FILE", contents)], scene: () => {
+    before = read_file("FILE")
+    result = run_command(command)
+    expect read_file("FILE") == before
+  })
 
-fn with_tool(scene: fn()) {
-  scenarios.run(main, autostart: false, files: [("bridge", bridge)], scene)
-}
-
-fn prints(lines: Str) -> CommandResult { CommandResult { stdout: "{lines}\n" } }
-
-fn refuses(exit_code: u8, message: Str) -> CommandResult {
-  CommandResult { exit_code, stderr: "evidence: {message}\n" }
+  result
 }
 
 test "claims counts the origins of each claim" with scenarios {
@@ -22,7 +23,7 @@ test "claims counts the origins of each claim" with scenarios {
     bribe (The inspector took a bribe): 0 independent origins
     """
 
-  with_tool(() => { expect run_command("claims bridge") == prints(expected) })
+  expect run_on(bridge, "claims FILE") == prints(expected)
 }
 
 test "trace shows a trail to each origin" with scenarios {
@@ -36,9 +37,7 @@ test "trace shows a trail to each origin" with scenarios {
         closure -> radio -> courier -> herald -> wiki -> blog -> tip
     """
 
-  with_tool(() => {
-    expect run_command("trace bridge closure") == prints(expected)
-  })
+  expect run_on(bridge, "trace FILE closure") == prints(expected)
 }
 
 test "retract lists the affected claims, and leaves the file alone" with scenarios {
@@ -49,10 +48,7 @@ test "retract lists the affected claims, and leaves the file alone" with scenari
     The file is unchanged. To make this last, add the line: retract tip
     """
 
-  with_tool(() => {
-    expect run_command("retract bridge tip") == prints(expected)
-    expect read_file("bridge") == bridge
-  })
+  expect run_on(bridge, "retract FILE tip") == prints(expected)
 }
 
 test "several sources are retracted in turn" with scenarios {
@@ -65,9 +61,7 @@ test "several sources are retracted in turn" with scenarios {
     The file is unchanged. To make this last, add the line: retract radio gazette
     """
 
-  with_tool(() => {
-    expect run_command("retract bridge radio gazette") == prints(expected)
-  })
+  expect run_on(bridge, "retract FILE radio gazette") == prints(expected)
 }
 
 test "a claim's lost origins are all named, nearest first" with scenarios {
@@ -77,13 +71,9 @@ test "a claim's lost origins are all named, nearest first" with scenarios {
     The file is unchanged. To make this last, add the line: retract r
     """
 
-  with_tool(() => {
-    write_file(
-      "two",
-      "claim c\nreport r\nreport s\norigin a\norigin z\ncite c -> r\ncite r -> s z\ncite s -> a\n",
-    )
-    expect run_command("retract two r") == prints(expected)
-  })
+  records =
+    "claim c\nreport r\nreport s\norigin a\norigin z\ncite c -> r\ncite r -> s z\ncite s -> a\n"
+  expect run_on(records, "retract FILE r") == prints(expected)
 }
 
 // Each claim c0, c1... has all the origins through "wire" alone. Each of d0, d1... cites "wire",
@@ -115,17 +105,15 @@ test "a long answer leaves out no claim, origin or trail" with scenarios {
     The file is unchanged. To make this last, add the line: retract wire
     """
 
-  with_tool(() => {
-    write_file("story", wire_story(origins, claim_count))
-    expect run_command("claims story") == prints(counts.join("\n"))
-    expect run_command("trace story c0") == prints("c0: {count}\n{trails.join("\n")}")
-    expect run_command("retract story wire") == prints(retraction)
-  })
+  story = wire_story(origins, claim_count)
+  expect run_on(story, "claims FILE") == prints(counts.join("\n"))
+  expect run_on(story, "trace FILE c0") == prints("c0: {count}\n{trails.join("\n")}")
+  expect run_on(story, "retract FILE wire") == prints(retraction)
 }
 
 // Returns the origins that `trace` prints for a claim.
-fn traced_origins(file: Str, claim_id: Str) -> List<Text> {
-  output = run_command("trace {file} {claim_id}").stdout
+fn traced_origins(records: Str, claim_id: Str) -> List<Text> {
+  output = run_on(records, "trace FILE {claim_id}").stdout
   output.lines().filter(line => line.contains(" -> ")).map(line => "{line.cut_last(' ').1 else ""}")
 }
 
@@ -136,77 +124,61 @@ test "what retract foretells is what trace shows once its line is added" with sc
   // This leaves the claim "closure" with three origins, or with two.
   earlier = each("digest", "mayor")
   if source == earlier { return }
-  text = "{bridge}retract {earlier}\n"
-  with_tool(() => {
-    write_file("now", text)
-    output = run_command("retract now {source}").stdout
-    write_file("later", "{text}{output.cut_text("add the line: ").1 else ""}")
-    for claim_id in ["cracks", "closure", "bribe"] {
-      left = traced_origins("later", claim_id)
-      lost = traced_origins("now", claim_id).filter(origin => not left.has(origin))
-      outcome = match left.size {
-        0 => "is now unsupported"
-        1 => "has 1 independent origin left"
-        else => "has {left.size} independent origins left"
-      }
-
-      expect output.contains("  {claim_id} loses {lost.join(", ")}, and {outcome}\n")
-        == not lost.is_empty()
-      expect output.contains("  {claim_id} loses ") == not lost.is_empty()
+  now = "{bridge}retract {earlier}\n"
+  output = run_on(now, "retract FILE {source}").stdout
+  later = now + suggested_line(output)
+  for claim_id in ["cracks", "closure", "bribe"] {
+    left = traced_origins(later, claim_id)
+    lost = traced_origins(now, claim_id).filter(origin => not left.has(origin))
+    outcome = match left.size {
+      0 => "is now unsupported"
+      1 => "has 1 independent origin left"
+      else => "has {left.size} independent origins left"
     }
-  })
+
+    expect output.contains("  {claim_id} loses {lost.join(", ")}, and {outcome}\n")
+      == not lost.is_empty()
+    expect output.contains("  {claim_id} loses ") == not lost.is_empty()
+  }
 }
 
 test "a retraction in the file is applied" with scenarios {
-  with_tool(() => {
-    write_file("later", "{bridge}retract blog\n")
-    expect run_command("trace later cracks")
-      == prints("cracks (The bridge has cracks): 0 independent origins")
-    expect run_command("trace later blog")
-      == prints("blog (The Roadwatch blog) [retracted]: 0 independent origins")
-  })
+  later = "{bridge}retract blog\n"
+  expect run_on(later, "trace FILE cracks")
+    == prints("cracks (The bridge has cracks): 0 independent origins")
+  expect run_on(later, "trace FILE blog")
+    == prints("blog (The Roadwatch blog) [retracted]: 0 independent origins")
 }
 
 test "a record can't send escapes to the terminal" with scenarios {
-  with_tool(() => {
-    write_file("odd", "claim a \u{1b}[2J one\ttwo\nclaim b")
-    expect run_command("claims odd")
-      == prints("a (\u{fffd}[2J one two): 0 independent origins\nb: 0 independent origins")
-    write_file("odd", "claim a\u{1b}[2J")
-    expect run_command("claims odd")
-      == refuses(1, "line 1: the id 'a<U+001B>[2J' has a character that can't be printed")
-    write_file("odd", "retract \u{1b}[2J")
-    expect not run_command("claims odd").stderr.contains("\u{1b}")
-  })
+  expect run_on("claim a \u{1b}[2J one\ttwo\nclaim b", "claims FILE")
+    == prints("a (\u{fffd}[2J one two): 0 independent origins\nb: 0 independent origins")
+  expect run_on("claim a\u{1b}[2J", "claims FILE")
+    == refuses(1, "line 1: the id 'a<U+001B>[2J' has a character that can't be printed")
+  expect not run_on("retract \u{1b}[2J", "claims FILE").stderr.contains("\u{1b}")
 }
 
 test "each failure has a message and an exit code" with scenarios {
-  with_tool(() => {
-    write_file("bad", "claim a\ncite a -> b\n")
-    expect run_command("claims bad") == refuses(1, "line 2: no record has the id 'b'")
-    expect run_command("trace bridge x") == refuses(1, "no record has the id 'x'")
-    expect run_command("claims missing") == refuses(2, "\"missing\": no such file or folder")
-    write_file("latin1", concat(["claim caf", [0xe9]]))
-    expect run_command("claims latin1") == refuses(2, "\"latin1\": line 1 isn't UTF-8 text")
-    expect run_command("retract bridge tip tip") == refuses(1, "'tip' has already been retracted")
-    expect run_command("retract bridge").exit_code == 2
-    expect run_command("trace bridge").exit_code == 2
-  })
+  expect run_on("claim a\ncite a -> b\n", "claims FILE")
+    == refuses(1, "line 2: no record has the id 'b'")
+  expect run_on(bridge, "trace FILE x") == refuses(1, "no record has the id 'x'")
+  expect run_on(bridge, "claims missing") == refuses(2, "\"missing\": no such file or folder")
+  expect run_on(concat(["claim caf", [0xe9]]), "claims FILE")
+    == refuses(2, "\"FILE\": line 1 isn't UTF-8 text")
+  expect run_on(bridge, "retract FILE tip tip") == refuses(1, "'tip' has already been retracted")
+  expect run_on(bridge, "retract FILE").exit_code == 2
+  expect run_on(bridge, "trace FILE").exit_code == 2
 }
 
 test "an error shows the invisible character that caused it" with scenarios {
-  with_tool(() => {
-    write_file("joined", "claim c\norigin o\n\u{feff}cite c -> o")
-    expect run_command("claims joined") == refuses(
-      1,
-      "line 3: expected claim, report, origin, cite or retract, but found '<U+FEFF>cite'",
-    )
-    write_file("pasted", "claim c\norigin memo\ncite c -> memo\u{200b}")
-    expect run_command("claims pasted") == refuses(1, "line 3: no record has the id 'memo<U+200B>'")
-
-    write_file("marked", "\u{feff}claim c\norigin o\ncite c -> o")
-    expect run_command("claims marked") == prints("c: 1 independent origin")
-  })
+  expect run_on("claim c\norigin o\n\u{feff}cite c -> o", "claims FILE") == refuses(
+    1,
+    "line 3: expected claim, report, origin, cite or retract, but found '<U+FEFF>cite'",
+  )
+  expect run_on("claim c\norigin memo\ncite c -> memo\u{200b}", "claims FILE")
+    == refuses(1, "line 3: no record has the id 'memo<U+200B>'")
+  expect run_on("\u{feff}claim c\norigin o\ncite c -> o", "claims FILE")
+    == prints("c: 1 independent origin")
 }
 
 // Characters that can be in a word, and how an error has to show each.
@@ -232,69 +204,54 @@ table Odd           | text: Str   | shown: Str {
 }
 
 test "an error shows just the characters that can't be seen by their codes" with scenarios {
-  with_tool(() => {
-    for odd in Odd.all {
-      word = "{odd.text}x{odd.text}"
-      unknown = "no record has the id '{odd.shown}x{odd.shown}'"
-      for line in ["cite c -> {word}", "cite {word} -> o", "retract o {word}"] {
-        write_file("odd", "claim c\norigin o\n{line}")
-        expect run_command("claims odd") == refuses(1, "line 3: {unknown}")
-      }
-
-      for command in ["trace", "retract", "explain"] {
-        expect run_command(shlex.join([command, "bridge", word])) == refuses(1, unknown)
-      }
-
-      write_file("odd", "claim c\n{word}")
-      expect run_command("claims odd").stderr.ends_with(" found '{odd.shown}x{odd.shown}'\n")
+  for odd in Odd.all {
+    word = "{odd.text}x{odd.text}"
+    unknown = "no record has the id '{odd.shown}x{odd.shown}'"
+    for line in ["cite c -> {word}", "cite {word} -> o", "retract o {word}"] {
+      expect run_on("claim c\norigin o\n{line}", "claims FILE") == refuses(1, "line 3: {unknown}")
     }
 
-    expect run_command("trace bridge 'a b\tc\n'")
-      == refuses(1, "no record has the id 'a b<U+0009>c<U+000A>'")
-  })
+    for command in ["trace", "retract", "explain"] {
+      expect run_on(bridge, shlex.join([command, "FILE", word])) == refuses(1, unknown)
+    }
+
+    error = run_on("claim c\n{word}", "claims FILE").stderr
+    expect error.ends_with(" found '{odd.shown}x{odd.shown}'\n")
+  }
+
+  expect run_on(bridge, "trace FILE 'a b\tc\n'")
+    == refuses(1, "no record has the id 'a b<U+0009>c<U+000A>'")
 }
 
 test "a bad command line shows its invisible characters too" with scenarios {
-  with_tool(() => {
-    expect run_command("claims\u{200b} bridge")
-      == refuses(2, "unknown command \"claims<U+200B>\". Did you mean claims? (see --help)")
-    expect run_command("claims bridge\u{200b}")
-      == refuses(2, "\"bridge<U+200B>\": no such file or folder")
-  })
+  expect run_on(bridge, "claims\u{200b} FILE")
+    == refuses(2, "unknown command \"claims<U+200B>\". Did you mean claims? (see --help)")
+  expect run_on(bridge, "claims FILE\u{200b}")
+    == refuses(2, "\"FILE<U+200B>\": no such file or folder")
 }
 
 test "one memo can't be two witnesses" with scenarios {
   odd = each(Odd.zero_width_space, Odd.no_break_space, Odd.right_to_left)
-  with_tool(() => {
-    write_file(
-      "twins",
-      "claim c\norigin memo\norigin memo{odd.text}\ncite c -> memo memo{odd.text}",
-    )
-    expect run_command("claims twins")
-      == refuses(1, "line 3: the id 'memo{odd.shown}' looks the same as the earlier id 'memo'")
-  })
+  records = "claim c\norigin memo\norigin memo{odd.text}\ncite c -> memo memo{odd.text}"
+  expect run_on(records, "claims FILE")
+    == refuses(1, "line 3: the id 'memo{odd.shown}' looks the same as the earlier id 'memo'")
 }
 
 test "an id with an invisible character and no twin is used just as it's written" with scenarios {
   records = "claim c\norigin a\u{200c}b"
-  with_tool(() => {
-    write_file("exact", "{records}\ncite c -> a\u{200c}b")
-    expect run_command("claims exact") == prints("c: 1 independent origin")
-    expect run_command("trace exact c")
-      == prints("c: 1 independent origin\n  a\u{200c}b\n    c -> a\u{200c}b")
-    write_file("retyped", "{records}\ncite c -> ab")
-    expect run_command("claims retyped") == refuses(1, "line 3: no record has the id 'ab'")
-  })
+  exact = "{records}\ncite c -> a\u{200c}b"
+  expect run_on(exact, "claims FILE") == prints("c: 1 independent origin")
+  expect run_on(exact, "trace FILE c")
+    == prints("c: 1 independent origin\n  a\u{200c}b\n    c -> a\u{200c}b")
+  expect run_on("{records}\ncite c -> ab", "claims FILE")
+    == refuses(1, "line 3: no record has the id 'ab'")
 }
 
 test "an id that can't be printed is refused, but such a description loads" with scenarios {
-  with_tool(() => {
-    write_file("id", "claim c\norigin o\u{200f}\ncite c -> o\u{200f}")
-    expect run_command("claims id")
-      == refuses(1, "line 2: the id 'o<U+200F>' has a character that can't be printed")
-    write_file("description", "claim c A\u{200f}B")
-    expect run_command("claims description") == prints("c (A\u{fffd}B): 0 independent origins")
-  })
+  expect run_on("claim c\norigin o\u{200f}\ncite c -> o\u{200f}", "claims FILE")
+    == refuses(1, "line 2: the id 'o<U+200F>' has a character that can't be printed")
+  expect run_on("claim c A\u{200f}B", "claims FILE")
+    == prints("c (A\u{fffd}B): 0 independent origins")
 }
 
 test "explain shows the one report that five articles hang on" with scenarios {
@@ -315,9 +272,7 @@ test "explain shows the one report that five articles hang on" with scenarios {
         digest cites only itself
     """
 
-  with_tool(() => {
-    expect run_command("explain bridge cracks bribe") == prints(expected)
-  })
+  expect run_on(bridge, "explain FILE cracks bribe") == prints(expected)
 }
 
 test "explain lists weak points nearest first, and leaves the file alone" with scenarios {
@@ -336,17 +291,7 @@ test "explain lists weak points nearest first, and leaves the file alone" with s
         without blog, it loses tip, and has 2 independent origins left
     """
 
-  with_tool(() => {
-    expect run_command("explain bridge closure") == prints(expected)
-    expect read_file("bridge") == bridge
-  })
-}
-
-fn expect_explained(records: Str, expected: Str) {
-  with_tool(() => {
-    write_file("records", records)
-    expect run_command("explain records") == prints(expected)
-  })
+  expect run_on(bridge, "explain FILE closure") == prints(expected)
 }
 
 const shared_wire = """
@@ -374,7 +319,7 @@ test "the weak point that costs the most origins comes first" with scenarios {
         without a, it loses z, and has 2 independent origins left
     """
 
-  expect_explained(shared_wire, expected)
+  expect run_on(shared_wire, "explain FILE") == prints(expected)
 }
 
 test "a retracted source is a dead end, even if the claim has other support" with scenarios {
@@ -390,7 +335,7 @@ test "a retracted source is a dead end, even if the claim has other support" wit
         a is retracted, and cited by c
     """
 
-  expect_explained("{shared_wire}\nretract a", expected)
+  expect run_on("{shared_wire}\nretract a", "explain FILE") == prints(expected)
 }
 
 test "dead ends are in the order added, and none is behind a retraction" with scenarios {
@@ -424,7 +369,7 @@ test "dead ends are in the order added, and none is behind a retraction" with sc
     retract old post
     """
 
-  expect_explained(records, expected)
+  expect run_on(records, "explain FILE") == prints(expected)
 }
 
 test "a circle that cites something retracted isn't closed" with scenarios {
@@ -450,39 +395,30 @@ test "a circle that cites something retracted isn't closed" with scenarios {
     retract o
     """
 
-  expect_explained(records, expected)
+  expect run_on(records, "explain FILE") == prints(expected)
 }
 
 test "explain takes claims in the order given, as often as they're named" with scenarios {
   expected = ["b", "a", "b"].map(id => "{id}: 0 independent origins\n  Cites nothing.")
-  with_tool(() => {
-    write_file("two", "claim a\nclaim b")
-    expect run_command("explain two b a b") == prints(expected.join("\n"))
-    write_file("none", "origin o")
-    expect run_command("explain none") == CommandResult {}
-  })
+  expect run_on("claim a\nclaim b", "explain FILE b a b") == prints(expected.join("\n"))
+  expect run_on("origin o", "explain FILE") == CommandResult {}
 }
 
 test "explain prints only the error for the first id that it refuses" with scenarios {
-  with_tool(() => {
-    write_file("story", "{shared_wire}\nretract z")
-    for id in ["wire", "x", "z"] {
-      expect run_command("explain story c {id} zz") == refuses(1, "'{id}' isn't a claim")
-    }
+  for id in ["wire", "x", "z"] {
+    expect run_on("{shared_wire}\nretract z", "explain FILE c {id} zz")
+      == refuses(1, "'{id}' isn't a claim")
+  }
 
-    write_file("story", shared_wire)
-    expect run_command("explain story c wire") == refuses(1, "'wire' isn't a claim")
-    expect run_command("explain story c zz") == refuses(1, "no record has the id 'zz'")
-    expect run_command("explain missing") == refuses(2, "\"missing\": no such file or folder")
-    expect run_command("explain").exit_code == 2
-  })
+  expect run_on(shared_wire, "explain FILE c wire") == refuses(1, "'wire' isn't a claim")
+  expect run_on(shared_wire, "explain FILE c zz") == refuses(1, "no record has the id 'zz'")
+  expect run_on(shared_wire, "explain missing") == refuses(2, "\"missing\": no such file or folder")
+  expect run_on(shared_wire, "explain").exit_code == 2
 }
 
 test "an explanation can't send escapes to the terminal" with scenarios {
-  expect_explained(
-    "claim a \u{1b}[2J\tb",
-    "a (\u{fffd}[2J b): 0 independent origins\n  Cites nothing.",
-  )
+  expect run_on("claim a \u{1b}[2J\tb", "explain FILE")
+    == prints("a (\u{fffd}[2J b): 0 independent origins\n  Cites nothing.")
 }
 
 test "a retraction can end with a comment" with scenarios {
@@ -494,10 +430,7 @@ test "a retraction can end with a comment" with scenarios {
     retract tip # withdrawn on 5 March, but memo stands
     """
 
-  with_tool(() => {
-    write_file("noted", records)
-    expect run_command("trace noted c") == prints("c: 1 independent origin\n  memo\n    c -> memo")
-  })
+  expect run_on(records, "trace FILE c") == prints("c: 1 independent origin\n  memo\n    c -> memo")
 }
 
 test "a citation can end with a comment that has ids, keywords and arrows" with scenarios {
@@ -518,7 +451,7 @@ test "a citation can end with a comment that has ids, keywords and arrows" with 
     cite r -> x # not r -> y # and don't retract x
     """
 
-  expect_explained(records.replace(" #", each(" #", "\t#")), expected)
+  expect run_on(records.replace(" #", each(" #", "\t#")), "explain FILE") == prints(expected)
 }
 
 test "a # inside an id or on a record's line starts no comment" with scenarios {
@@ -528,13 +461,8 @@ test "a # inside an id or on a record's line starts no comment" with scenarios {
         c -> doc:/memo#p2
     """
 
-  with_tool(() => {
-    write_file(
-      "noted",
-      "claim c\norigin doc:/memo#p2 Invoice #12 # a copy\ncite c -> doc:/memo#p2 #",
-    )
-    expect run_command("trace noted c") == prints(expected)
-  })
+  records = "claim c\norigin doc:/memo#p2 Invoice #12 # a copy\ncite c -> doc:/memo#p2 #"
+  expect run_on(records, "trace FILE c") == prints(expected)
 }
 
 test "a comment hides no mistake" with scenarios {
@@ -549,22 +477,15 @@ test "a comment hides no mistake" with scenarios {
     ),
   )
 
-  with_tool(() => {
-    write_file("bad", "claim c\norigin o\n{line}")
-    expect run_command("claims bad") == refuses(1, "line 3: {reason}")
-  })
+  expect run_on("claim c\norigin o\n{line}", "claims FILE") == refuses(1, "line 3: {reason}")
 }
 
 test "an id that begins with # is refused, and doesn't cut a citation short" with scenarios {
   (line, id) =
     each(("origin #1", "#1"), ("claim #1", "#1"), ("report #1", "#1"), ("origin # todo", "#"))
   text = "claim c\norigin memo\n{line}\norigin tip\ncite c -> memo #1 tip\n"
-  with_tool(() => {
-    write_file("hash", text)
-    expect run_command("claims hash")
-      == refuses(1, "line 3: the id '{id}' can't begin with '#', which starts a comment")
-  })
-
+  expect run_on(text, "claims FILE")
+    == refuses(1, "line 3: the id '{id}' can't begin with '#', which starts a comment")
   expect records.load(text) fails records.BadLine { number: 3, .. }
 }
 
@@ -586,10 +507,7 @@ test "an id can have a # after its start, beside a comment that looks like an id
     retract tip #1 memo
     """
 
-  with_tool(() => {
-    write_file("exhibit", "{records}\n")
-    expect run_command("trace exhibit c") == prints(expected)
-  })
+  expect run_on("{records}\n", "trace FILE c") == prints(expected)
 }
 
 const no_newline =
@@ -603,70 +521,51 @@ test "retract warns if its line would join the file's last one" with scenarios {
     The file is unchanged. To make this last, add the line: retract tip
     """
 
-  with_tool(() => {
-    write_file("open", records)
-    expect run_command("retract open tip")
-      == CommandResult { ..prints(expected), stderr: no_newline }
-    expect run_command("retract open zz") == refuses(1, "no record has the id 'zz'")
-    expect run_command("claims open") == prints("c: 1 independent origin")
-    for command in ["trace", "explain"] { expect run_command("{command} open c").stderr == "" }
-    for ending in ["\n", "\r\n", "\r"] {
-      write_file("ended", "{records}{ending}")
-      expect run_command("retract ended tip") == prints(expected)
-    }
-  })
+  expect run_on(records, "retract FILE tip")
+    == CommandResult { ..prints(expected), stderr: no_newline }
+  expect run_on(records, "retract FILE zz") == refuses(1, "no record has the id 'zz'")
+  expect run_on(records, "claims FILE") == prints("c: 1 independent origin")
+  for command in ["trace", "explain"] { expect run_on(records, "{command} FILE c").stderr == "" }
+  for ending in ["\n", "\r\n", "\r"] {
+    expect run_on("{records}{ending}", "retract FILE tip") == prints(expected)
+  }
 }
 
 test "however a file ends, doing as retract says retracts just its sources" with scenarios {
   last = each("", "# note", "claim d", "claim d It fell", "cite c -> tip", "retract old # wrong")
   ending = each("", " ", "\n", "\r\n", "\r", "\n\t", "\u{b}", "\u{c}", "\u{85}", "\u{2028}")
   text = "claim c\norigin tip\norigin memo\norigin old\n{last}{ending}"
-  with_tool(() => {
-    write_file("story", text)
-    told = run_command("retract story tip memo")
+  told = run_on(text, "retract FILE tip memo")
 
-    // Outside a comment or a description, these are part of a keyword or an id.
-    if last is "" | "claim d" | "cite c -> tip" and ending is "\u{b}" | "\u{85}" | "\u{2028}" {
-      expect told.exit_code == 1 and told == run_command("claims story")
-      return
-    }
+  // Outside a comment or a description, these are part of a keyword or an id.
+  if last is "" | "claim d" | "cite c -> tip" and ending is "\u{b}" | "\u{85}" | "\u{2028}" {
+    expect told.exit_code == 1 and told == run_on(text, "claims FILE")
+    return
+  }
 
-    var expected = records.load(text)
-    for source in ["tip", "memo"] { expected.mark_retracted(source) }
-    expect told.exit_code == 0
-    expect told.stderr == if text.ends_with("\n") or text.ends_with("\r") { "" } else { no_newline }
-    newline = if told.stderr == no_newline { "\n" } else { "" }
-    suggestion = told.stdout.cut_text("add the line: ").1 else ""
-    later = records.load("{text}{newline}{suggestion}")
-    for id in ["c", "d", "tip", "memo", "old"] { expect later.get(id) == expected.get(id) }
-  })
+  var expected = records.load(text)
+  for source in ["tip", "memo"] { expected.mark_retracted(source) }
+  expect told.exit_code == 0
+  expect told.stderr == if text.ends_with("\n") or text.ends_with("\r") { "" } else { no_newline }
+  newline = if told.stderr == no_newline { "\n" } else { "" }
+  later = records.load("{text}{newline}{suggested_line(told.stdout)}")
+  for id in ["c", "d", "tip", "memo", "old"] { expect later.get(id) == expected.get(id) }
 }
 
 test "a no-break space doesn't hide a retraction after a line separator" with scenarios {
   records = "claim c\norigin memo\ncite c -> memo\n# note\u{2028}"
   reason = "'retract' follows an unusual line break: replace that with a newline or a space"
-  with_tool(() => {
-    for entry in ["\u{a0}retract memo", "retract\u{a0}memo"] {
-      write_file("hidden", "{records}{entry}\n")
-      expect run_command("claims hidden") == refuses(1, "line 4: {reason}")
-    }
+  for entry in ["\u{a0}retract memo", "retract\u{a0}memo"] {
+    expect run_on("{records}{entry}\n", "claims FILE") == refuses(1, "line 4: {reason}")
+  }
 
-    write_file("prose", "{records}\u{a0}retracted memo\n")
-    expect run_command("claims prose") == prints("c: 1 independent origin")
-  })
+  expect run_on("{records}\u{a0}retracted memo\n", "claims FILE")
+    == prints("c: 1 independent origin")
 }
 
 test "the first byte that isn't UTF-8 is pointed out, before any other mistake" with scenarios {
-  with_tool(() => {
-    write_file("pasted", concat([
-      "claim c\r\noops\rorigin o caf",
-      [0xe9],
-      "\norigin p ",
-      [0xff],
-      "\n",
-    ]))
-    expect run_command("claims pasted") == refuses(2, "\"pasted\": line 3 isn't UTF-8 text")
-  })
+  pasted = concat(["claim c\r\noops\rorigin o caf", [0xe9], "\norigin p ", [0xff], "\n"])
+  expect run_on(pasted, "claims FILE") == refuses(2, "\"FILE\": line 3 isn't UTF-8 text")
 }
 
 // Bytes that aren't UTF-8, whatever text is around them.
@@ -696,14 +595,11 @@ test "a bad byte gets the number that any other mistake on its line would" (
   start = above.map(filler => filler.text).join("")
   rest = below.map(filler => filler.text).join("")
   line_start = (start.bytes.find_last_where(byte => byte is '\n' | '\r') else -1) + 1
-  with_tool(() => {
-    write_file("bad", "{start[..line_start]}retract")
-    place = run_command("claims bad").stderr.split(':').get(1) else ""
-    write_file("bad", concat([start, invalid.bytes, rest, invalid.bytes]))
-    for command in ["claims bad", "trace bad c", "retract bad o", "explain bad"] {
-      expect run_command(command) == refuses(2, "\"bad\":{place} isn't UTF-8 text")
-    }
-  })
+  place = run_on("{start[..line_start]}retract", "claims FILE").stderr.split(':').get(1) else ""
+  bad = concat([start, invalid.bytes, rest, invalid.bytes])
+  for command in ["claims FILE", "trace FILE c", "retract FILE o", "explain FILE"] {
+    expect run_on(bad, command) == refuses(2, "\"FILE\":{place} isn't UTF-8 text")
+  }
 }
 
 test "each of several retractions starts from what the earlier ones left" with scenarios {
@@ -735,9 +631,7 @@ test "each of several retractions starts from what the earlier ones left" with s
     cite e -> x b
     """
 
-  with_tool(() => {
-    write_file("story", "{records}\n")
-    expect run_command("retract story a b e z") == prints(expected)
-    expect run_command("retract story a b a zz") == refuses(1, "'a' has already been retracted")
-  })
+  expect run_on("{records}\n", "retract FILE a b e z") == prints(expected)
+  expect run_on("{records}\n", "retract FILE a b a zz")
+    == refuses(1, "'a' has already been retracted")
 }
