@@ -30,6 +30,47 @@ test "a claim's lost origins are all named, nearest first" with scenarios {
   expect run_on(records, "retract FILE r") == prints(expected)
 }
 
+test "a file with no claim has none to list, and none to affect" with scenarios {
+  records = "origin o\nreport r\ncite r -> o\n"
+  expected = """
+    Retracting r affects 0 claims.
+    The file is unchanged. To make this last, add the line: retract r
+    """
+
+  expect run_on(records, "claims FILE") == CommandResult {}
+  expect run_on(records, "retract FILE r") == prints(expected)
+}
+
+test "a file can repeat a retraction, but the command can't" with scenarios {
+  records = "claim c\norigin o\ncite c -> o\nretract o o\nretract o\n"
+  expect run_on(records, "claims FILE") == prints("c: 0 independent origins")
+  expect run_on(records, "retract FILE o") == refuses(1, "'o' has already been retracted")
+}
+
+test "a source that looks like an option is named after --" with scenarios {
+  records = "claim c\norigin -x\ncite c -> -x\n"
+  expected = """
+    Retracting -x affects 1 claim.
+      c loses -x, and is now unsupported
+    The file is unchanged. To make this last, add the line: retract -x
+    """
+
+  refused = run_on(records, "retract FILE -x")
+  expect refused.exit_code == 2 and refused.stderr.contains("unknown option -x")
+  expect run_on(records, "retract FILE -- -x") == prints(expected)
+}
+
+test "a large count is written with a comma" with scenarios {
+  origins = List.filled_by(1001, i => "origin o{i + 1}\ncite c -> o{i + 1}\n")
+  expected = """
+    Retracting o1 affects 1 claim.
+      c loses o1, and has 1,000 independent origins left
+    The file is unchanged. To make this last, add the line: retract o1
+    """
+
+  expect run_on("claim c\n{origins.join("")}", "retract FILE o1") == prints(expected)
+}
+
 // Several sources
 
 test "several sources are retracted in turn" with scenarios {
@@ -77,6 +118,20 @@ test "each of several retractions starts from what the earlier ones left" with s
   expect run_on("{records}\n", "retract FILE a b e z") == prints(expected)
   expect run_on("{records}\n", "retract FILE a b a zz")
     == refuses(1, "'a' has already been retracted")
+}
+
+test "an origin is lost only once, whether it or its report goes first" with scenarios {
+  records = "claim c\norigin x\norigin y\norigin z\nreport r\ncite c -> r z\ncite r -> x y\n"
+  expected = """
+    Retracting x affects 1 claim.
+      c loses x, and has 2 independent origins left
+    Retracting r affects 1 claim.
+      c loses y, and has 1 independent origin left
+    Retracting y affects 0 claims.
+    The file is unchanged. To make this last, add the line: retract x r y
+    """
+
+  expect run_on(records, "retract FILE x r y") == prints(expected)
 }
 
 // The suggested line

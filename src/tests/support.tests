@@ -28,6 +28,26 @@ test "trace shows a trail to each origin" with scenarios {
   expect run_on(bridge, "trace FILE closure") == prints(expected)
 }
 
+test "a report or an origin can be traced too" with scenarios {
+  records = """
+    claim c
+    report r The Herald
+    origin memo A memo
+    origin tip
+    cite c -> r
+    cite r -> tip memo
+    retract tip
+    """
+
+  (id, expected) = each(
+    ("r", "r (The Herald): 1 independent origin\n  memo (A memo)\n    r -> memo"),
+    ("memo", "memo (A memo): 1 independent origin\n  memo (A memo)\n    memo"),
+    ("tip", "tip [retracted]: 0 independent origins"),
+  )
+
+  expect run_on("{records}\n", "trace FILE {id}") == prints(expected)
+}
+
 test "a retraction in the file is applied" with scenarios {
   later = "{bridge}retract blog\n"
   expect run_on(later, "trace FILE cracks")
