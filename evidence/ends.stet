@@ -7,6 +7,8 @@ import ./walk
 
 pub spec fn unblocked(links: [List<Size>]) -> [Bool] { links.map(_ => false) }
 
+// There's a trail of links from one node to the other. This module is given only the back links,
+// where that same trail runs the other way, so `walk.leads` is asked about the ends turned around.
 pub spec fn leads(back_links: [List<Size>], from: Size, to: Size) -> Bool {
   walk.leads(back_links, unblocked(back_links), to, from)
 }

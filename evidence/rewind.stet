@@ -155,7 +155,7 @@ fn Rewind.spread(edit self, links: [List<Size>], schedule: Schedule) {
     for done, to in links[from] {
       invariant next < @nodes.size and @nodes[next] == from and (old @nodes).is_prefix_of(@nodes)
       invariant @is_sound(links, schedule, start) and @is_expanded(links, schedule, next)
-      invariant every node in links[from][..done] { @has_met(schedule, node) }
+      invariant every node in links[from][..done] { @is_accounted_for(schedule, node) }
 
       @meet(proof_only(links), schedule, proof_only(from), to)
     }
@@ -177,7 +177,7 @@ fn Rewind.meet(
   claim never panics
   claim @is_sound(links, schedule, (old @nodes)[0]) and (old @nodes).is_prefix_of(@nodes)
   claim @turn == old @turn and @earliest == old @earliest
-  claim @has_met(schedule, to) and every node in old @seen { @seen.has(node) }
+  claim @is_accounted_for(schedule, to) and every node in old @seen { @seen.has(node) }
 
   last_turn = schedule.turns[to]
   if last_turn < @earliest or not @seen.add(to) { return }

@@ -27,7 +27,7 @@ spec fn Rewind.is_sound(self, links: [List<Size>], schedule: Schedule, start: Si
 }
 
 // The node has been seen, unless it's blocked in every turn that's asked about.
-spec fn Rewind.has_met(self, schedule: Schedule, node: Size) -> Bool {
+spec fn Rewind.is_accounted_for(self, schedule: Schedule, node: Size) -> Bool {
   @seen.has(node) or not walk.is_open(schedule.blocked(@earliest), node)
 }
 
@@ -35,7 +35,7 @@ spec fn Rewind.has_met(self, schedule: Schedule, node: Size) -> Bool {
 spec fn Rewind.is_expanded(self, links: [List<Size>], schedule: Schedule, count: Int) -> Bool {
   every i in 0..min(count, @nodes.size) {
     every to: Size {
-      if walk.is_link(links, @nodes[i], to) { @has_met(schedule, to) }
+      if walk.is_link(links, @nodes[i], to) { @is_accounted_for(schedule, to) }
     }
   }
 }
