@@ -32,7 +32,7 @@ None.
 ### Support
 - A citation covers a whole report, so a claim gets every origin that its reports lead to. An article
   that has separate sources for separate statements has to be recorded once for each statement.
-- Any record can be traced. A standing origin is its own one origin, and a retracted source has none.
+- When it's traced, a standing origin is its own one origin, and a retracted source has none.
 - Of two equally short trails, the one that takes the earlier citation where they part wins. That
   also orders origins that are equally near.
 
@@ -57,14 +57,8 @@ None.
 ### Files
 - A Unicode space is any character with the property White_Space, which includes tabs and line
   breaks. Two spaces in the middle of an id look different from one.
-- In a file, an id can't begin or end with `->`, and a description can't begin with it, since that
-  was meant as a citation. For this rule, any Unicode space counts as a space.
 - Only a space, a tab or a form feed parts a comment from the word before it. After another space,
   such as a no-break one, a `#` is inside a word, since an id can have such a space.
-- Only LF, CR LF and CR end a line. Editors disagree about Unicode's other breaks (VT, FF, NEL,
-  U+2028 and U+2029), so a line is refused if a keyword follows one of those in the middle of it.
-  Any Unicode space around that keyword counts as a space. Before any other word, even a mistyped
-  keyword, the break is part of the description or comment.
 - Of several mistakes in a file, one is pointed out: the first in a keyword or a record, or else the
   first in a citation or a retraction. An arrow that points at a source ranks as a citation, unless
   it's at an end of the id or the start of the description, which is a mistake in the record.
