@@ -43,7 +43,6 @@ pub fn sweep(links: [List<Size>], edit is_blocked: [Bool], trail: [Size]) -> Swe
       reached.size > 0 and reached[0] == trail[0]
     }
 
-    invariant rejoins(links, reached, trail, furthest)
     invariant is_expanded(links, is_blocked, reached, next, places, furthest)
     invariant bottlenecks == trail[..place].filter(
       each => walk.cuts_off(links, old is_blocked, each, trail[0], trail[trail.size - 1])

@@ -34,7 +34,6 @@ pub fn one_of_each(back_links: [List<Size>]) -> List<Size> {
   claim every node in 0..back_links.size { leads_to_any(back_links, node, result) }
 
   nodes = List.filled_by(back_links.size, node => Size(node))
-  prove every node in 0..back_links.size { nodes[node] == node and nodes.has(node) }
   first = thinned(back_links, nodes)
   second = thinned(back_links, first.reversed())
   proof two_passes_suffice(back_links, first, second)

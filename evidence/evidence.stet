@@ -170,7 +170,6 @@ pub fn Graph.ids(self, kind: Kind) -> List<Text> {
   var ids = List<Text>()
   for node, each_kind in @network.kinds {
     invariant every id: Text { ids.has(id) == (@is_kind(id, kind) and @place(id) < node) }
-    invariant @are_in_order(ids)
 
     if each_kind == kind { ids.push(@id(node)) }
   }

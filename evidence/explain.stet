@@ -218,11 +218,6 @@ fn Graph.weak_points(self, region: Region, reliance: Reliance) -> List<WeakPoint
 
   var points = List<WeakPoint>()
   for node, lost in reliance.lost {
-    invariant every point in points {
-      @is_weak_point(point, @name(region, 0))
-        and point.standing_count == reliance.origins.size - point.lost.size
-    }
-
     invariant @has_first_points(region, reliance, points, node)
 
     if lost.is_empty() or @kind_in(region, node) != :report { continue }

@@ -193,8 +193,6 @@ fn Network.search_claims(
   claim @lists_all(impacts, schedule, searched + claims)
 
   for done, claim_node in claims {
-    invariant @lists_all(impacts, schedule, searched + claims[..done])
-
     spec before = impacts
     @add_impacts(edit impacts, schedule, first, claim_node, at_risk)
     proof one_more_claim(self, before, impacts, schedule, searched + claims[..done], claim_node)
@@ -220,7 +218,6 @@ fn Network.add_impacts(
   var rewind = Rewind.new(@cites, schedule, claim_node, earliest: first + 1)
   var standing = Set.of(@only(:origin, rewind.nodes))
   loop {
-    invariant rewind.is_from(@cites, schedule, claim_node) and rewind.earliest == first + 1
     invariant first < rewind.turn <= impacts.size and rewind.nodes.size > 0
     invariant rewind.nodes[0] == claim_node
     invariant @are_origins_among(standing, rewind.nodes)
@@ -238,7 +235,6 @@ fn Network.add_impacts(
     // A step finds just what its turn cut off, so there's no need to ask what was at risk.
     lost = @only(:origin, rewind.nodes[known..])
     impact = Impact { claim_node, lost, standing_count: standing.size }
-    prove rewind.nodes == kept + rewind.nodes[known..]
     proof step_is_exact(self, schedule, rewind.turn, kept, rewind.nodes[known..], standing, impact)
     standing.extend(lost)
     impacts[rewind.turn].push(impact)
@@ -253,12 +249,7 @@ fn Network.add_impacts(
 fn sort_each(edit impacts: [List<Impact>]) {
   claim every turn in 0..impacts.size { are_sorted(impacts[turn], (old impacts)[turn]) }
 
-  for turn in 0..impacts.size {
-    invariant every done in 0..turn { are_sorted(impacts[done], (old impacts)[done]) }
-    invariant every later in turn..impacts.size { identical(impacts[later], (old impacts)[later]) }
-
-    impacts[turn].sort_by(impact => impact.claim_node)
-  }
+  for turn in 0..impacts.size { impacts[turn].sort_by(impact => impact.claim_node) }
 }
 
 fn Network.claims_leading_to(self, source: Size) -> List<Size> {

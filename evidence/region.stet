@@ -94,15 +94,7 @@ fn mirrored(links: [List<Size>]) -> List<List<Size>> {
 
   var back_links = List.filled(links.size, List<Size>())
   for from, targets in links {
-    invariant back_links.size == links.size
-    invariant every a: Size {
-      every b: Size {
-        walk.is_link(back_links, b, a) == (a < from and walk.is_link(links, a, b))
-      }
-    }
-
     for done, to in targets {
-      invariant back_links.size == links.size
       invariant every a: Size {
         every b: Size {
           walk.is_link(back_links, b, a)

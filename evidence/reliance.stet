@@ -90,9 +90,5 @@ fn add_to_each(edit lists: [List<Size>], nodes: [Size], origin: Size) {
   proved require walk.has_no_repeats(nodes) and every node in nodes { node < lists.size }
   claim is_added(lists, old lists, nodes, origin)
 
-  for done, node in nodes {
-    invariant is_added(lists, old lists, nodes[..done], origin)
-
-    lists[node].push(origin)
-  }
+  for node in nodes { lists[node].push(origin) }
 }

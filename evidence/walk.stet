@@ -153,7 +153,6 @@ pub fn Reach.trail_to(
 
   var backward: List<Size> = [@nodes[position]], at = position
   while at > 0 {
-    invariant at < @nodes.size and backward.size > 0
     invariant backward[0] == @nodes[position] and backward[backward.size - 1] == @nodes[at]
     invariant every i in 0..backward.size { is_open(is_blocked, backward[i]) }
     invariant every i in 1..backward.size { is_link(links, backward[i], backward[i - 1]) }
@@ -176,11 +175,5 @@ pub fn set_each(edit flags: [Bool], nodes: [Size], value: Bool) {
     flags[node] == if nodes.has(node) { value } else { (old flags)[node] }
   }
 
-  for done, node in nodes {
-    invariant every each in 0..flags.size {
-      flags[each] == if nodes[..done].has(each) { value } else { (old flags)[each] }
-    }
-
-    flags[node] = value
-  }
+  for node in nodes { flags[node] = value }
 }

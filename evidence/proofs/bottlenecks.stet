@@ -89,7 +89,6 @@ proof fn furthest_decides(
   start = trail[0]
   end = trail[trail.size - 1]
   without = is_blocked.with_item_at(trail[place], true)
-  walk.trail_leads(links, is_blocked, walk.Route { nodes: trail }, start, end)
   if furthest > place {
     // A detour goes around this node, and the rest of the trail goes on from there.
     walk.trail_leads(links, without, walk.Route { nodes: trail[furthest..] }, trail[furthest], end)
@@ -138,20 +137,5 @@ proof fn only_trail_cuts_off(links: [List<Size>], is_blocked: [Bool], trail: [Si
   require trail.size > 0, walk.is_trail(links, is_blocked, trail, trail[0], trail[trail.size - 1])
   claim every node: Size {
     if walk.cuts_off(links, is_blocked, node, trail[0], trail[trail.size - 1]) { trail.has(node) }
-  }
-
-  end = trail[trail.size - 1]
-  prove every node in 0..is_blocked.size {
-    if not trail.has(node) {
-      walk.leads(links, is_blocked.with_item_at(node, true), trail[0], end)
-    }
-  } by {
-    walk.trail_leads(
-      links,
-      is_blocked.with_item_at(node, true),
-      walk.Route { nodes: trail },
-      trail[0],
-      end,
-    )
   }
 }

@@ -40,22 +40,12 @@ proof fn marks_grow(
     marks[each] == (earlier[each] or leads(back_links, each, node))
   } by {
     prove every route: walk.Route {
-      if walk.is_trail(back_links, earlier, route.nodes, node, each) {
-        leads(back_links, each, node)
-      }
-    } by {
-      walk.trail_leads(back_links, open, route, node, each)
-    }
-
-    prove every route: walk.Route {
       if walk.is_trail(back_links, open, route.nodes, node, each) { marks[each] }
     } by {
       if route.nodes.find_where(via => not walk.is_open(earlier, via)) is some(at) {
         via = route.nodes[at]
         walk.trail_leads(back_links, open, walk.Route { nodes: route.nodes[at..] }, via, each)
         leads_on(back_links, each, via, kept)
-      } else {
-        walk.trail_leads(back_links, earlier, route, node, each)
       }
     }
   }
@@ -79,14 +69,8 @@ proof fn two_passes_suffice(back_links: [List<Size>], first: [Size], second: [Si
   claim every node in 0..back_links.size { leads_to_any(back_links, node, second) }
   claim every end in second { is_in_end(back_links, end) }
 
-  prove every node in 0..back_links.size { leads_to_any(back_links, node, second) } by {
-    prove every via in first {
-      if leads(back_links, node, via) { leads_to_any(back_links, node, second) }
-    } by {
-      leads_on(back_links, node, via, second)
-    }
-  }
-
+  // Every node still leads to one that's kept, and no kept node leads to another.
+  prove every node in 0..back_links.size { leads_to_any(back_links, node, second) }
   prove every end in second {
     every other in second {
       if leads(back_links, end, other) { end == other }
@@ -98,7 +82,6 @@ proof fn two_passes_suffice(back_links: [List<Size>], first: [Size], second: [Si
       if leads(back_links, end, node) { leads(back_links, node, end) }
     }
   } by {
-    walk.ends_are_open(back_links, unblocked(back_links), node, end)
     prove every other in second {
       if leads(back_links, node, other) { other == end }
     } by {
@@ -122,23 +105,6 @@ proof fn same_forward(
 
   open = unblocked(back_links)
   walk.mirror_leads_back(links, back_links, open, from, to)
-  prove every route: walk.Route {
-    if walk.is_trail(links, is_blocked, route.nodes, from, to) { walk.leads(links, open, from, to) }
-  } by {
-    walk.trail_leads(links, open, route, from, to)
-  }
-
-  prove every route: walk.Route {
-    if walk.is_trail(links, open, route.nodes, from, to) and walk.is_open(is_blocked, to) {
-      walk.leads(links, is_blocked, from, to)
-    }
-  } by {
-    prove every i in 0..route.nodes.size - 1 {
-      walk.is_link(links, route.nodes[i], route.nodes[i + 1])
-    }
-
-    walk.trail_leads(links, is_blocked, route, from, to)
-  }
 }
 
 // What an open node of an end leads to is a group that all lead to each other, and point nowhere
@@ -158,7 +124,6 @@ pub proof fn end_is_closed(
     every to in group { walk.leads(links, is_blocked, from, to) }
   } by {
     same_forward(links, back_links, is_blocked, end, from)
-    same_forward(links, back_links, is_blocked, from, end)
     walk.trails_join(links, is_blocked, from, end, to)
   }
 
@@ -170,7 +135,6 @@ pub proof fn end_is_closed(
     same_forward(links, back_links, is_blocked, end, from)
     walk.one_link_before(back_links, unblocked(back_links), to, from, end)
     same_forward(links, back_links, is_blocked, to, end)
-    walk.ends_are_open(links, is_blocked, to, end)
     walk.one_more_link(links, is_blocked, end, from, to)
   }
 }

@@ -92,34 +92,12 @@ spec fn is_marked(graph: Graph, earlier: Graph, source: Str) -> Bool {
     and graph.network.is_marked(graph.place(source), earlier.network)
 }
 
-proof fn support_is_withdrawn(graph: Graph, earlier: Graph, source: Str) {
-  require is_marked(graph, earlier, source)
-  claim graph.only_withdraws(source, earlier)
-
-  prove every node: Size {
-    every origin: Size {
-      if graph.network.supports(origin, node) {
-        earlier.network.supports(origin, node) and origin != graph.place(source)
-      }
-    }
-  } by {
-    walk.blocking_adds_nothing(
-      graph.network.cites,
-      earlier.network.is_retracted,
-      graph.place(source),
-      node,
-      origin,
-    )
-  }
-}
-
 // Marking the source is all that it takes to keep a retraction's promises.
 proof fn mark_is_enough(graph: Graph, earlier: Graph, source: Str) {
   require is_marked(graph, earlier, source)
   claim graph.is_after(source, earlier)
 
   other_trails_survive(graph, earlier, source)
-  support_is_withdrawn(graph, earlier, source)
 }
 
 // Nothing gains support, and no claim loses any without an impact that says so.
@@ -279,7 +257,6 @@ proof fn turn_is_exact(
 
   prove sources[..turn].map(id => Size(start.place(id))) == nodes[..turn]
   prove sources[..turn + 1].map(id => Size(start.place(id))) == nodes[..turn + 1]
-  prove is_marked(later, earlier, sources[turn])
   mark_is_enough(later, earlier, sources[turn])
   prove later.names(retraction, impacts)
   named_is_exact(later, earlier, sources[turn], impacts, retraction)

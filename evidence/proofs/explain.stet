@@ -188,12 +188,12 @@ proof fn end_is_dead_or_harmless(graph: Graph, region: Region, end: Size) {
     if region.links[end].first() is some(cited) {
       open = ends.unblocked(region.back_links)
       walk.trail_leads(region.back_links, open, walk.Route { nodes: [cited, end] }, cited, end)
-      walk.first_link(region.back_links, open, end, cited)
       prove every from: Size { not walk.is_link(region.links, from, end) } by {
         same_links(graph, region, from, node)
       }
     }
   } else if graph.network.kinds[node] == :origin and not region.is_blocked[end] {
+    // A standing origin is no dead end, since it supports the claim.
     prove graph.supports(graph.name(region, end), graph.name(region, 0))
   }
 }

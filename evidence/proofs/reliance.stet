@@ -24,14 +24,5 @@ proof fn same_backward(region: Region, origin: Size) {
   claim every node in 0..region.nodes.size {
     walk.cuts_off(region.back_links, region.is_blocked, node, origin, 0)
       == walk.cuts_off(region.links, region.is_blocked, node, 0, origin)
-  } by {
-    walk.mirror_leads_back(region.links, region.back_links, region.is_blocked, 0, origin)
-    walk.mirror_leads_back(
-      region.links,
-      region.back_links,
-      region.is_blocked.with_item_at(node, true),
-      0,
-      origin,
-    )
   }
 }

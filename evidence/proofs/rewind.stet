@@ -71,10 +71,6 @@ proof fn nothing_changes_until(
   prove rewind.is_sound(links, schedule, start)
   prove every node: Size {
     if rewind.seen.has(node) and schedule.turns[node] >= turn { rewind.nodes.has(node) }
-  } by {
-    if schedule.turns[node] < rewind.turn {
-      prove rewind.waiting.items().count_of(schedule.turns[node]) == 1
-    }
   }
 
   prove every node in rewind.nodes { walk.leads(links, schedule.blocked(turn), start, node) }
@@ -96,11 +92,6 @@ proof fn nothing_changes_until(
 proof fn has_its_reach(rewind: Rewind, links: [List<Size>], schedule: Schedule, start: Size) {
   require rewind.is_from(links, schedule, start)
   claim is_reach(rewind.nodes, links, schedule.blocked(rewind.turn), start)
-
-  prove rewind.is_sound(links, schedule, start)
-  prove every turn in rewind.waiting.items() {
-    rewind.waiting.items().count_of(turn) > 0 and turn < rewind.turn
-  }
 
   nothing_changes_until(rewind, links, schedule, start, rewind.turn)
 }

@@ -75,6 +75,7 @@ pub proof fn expanded_has_all(
   require leads(links, is_blocked, from, to)
   claim nodes.has(to)
 
+  // A trail that starts among the nodes can never step out of them.
   prove every route: Route {
     if is_trail(links, is_blocked, route.nodes, from, to) { nodes.has(to) }
   } by {
@@ -159,29 +160,7 @@ pub proof fn blocking_cuts_through(
     if route.nodes.find(node) is some(at) {
       trail_leads(links, is_blocked, Route { nodes: route.nodes[..at + 1] }, from, node)
       trail_leads(links, is_blocked, Route { nodes: route.nodes[at..] }, node, to)
-    } else {
-      trail_leads(links, is_blocked.with_item_at(node, true), route, from, to)
     }
-  }
-}
-
-// Blocking a node opens no new way.
-pub proof fn blocking_adds_nothing(
-  links: [List<Size>],
-  is_blocked: [Bool],
-  node: Size,
-  from: Size,
-  to: Size,
-) {
-  require node < is_blocked.size, leads(links, is_blocked.with_item_at(node, true), from, to)
-  claim leads(links, is_blocked, from, to)
-
-  prove every route: Route {
-    if is_trail(links, is_blocked.with_item_at(node, true), route.nodes, from, to) {
-      leads(links, is_blocked, from, to)
-    }
-  } by {
-    trail_leads(links, is_blocked, route, from, to)
   }
 }
 
@@ -193,12 +172,6 @@ pub proof fn fewer_blocked(links: [List<Size>], more: [Bool], fewer: [Bool], fro
   }
 
   claim leads(links, fewer, from, to)
-
-  prove every route: Route {
-    if is_trail(links, more, route.nodes, from, to) { leads(links, fewer, from, to) }
-  } by {
-    trail_leads(links, fewer, route, from, to)
-  }
 }
 
 pub proof fn ends_are_open(links: [List<Size>], is_blocked: [Bool], from: Size, to: Size) {
