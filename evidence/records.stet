@@ -63,7 +63,10 @@ pub fn line_number_after(start: Str) -> Int {
 }
 
 // A lone CR ends a line too, or it would hide the next record in a comment or a description.
-fn with_lf_endings(text: Str) -> Text { text.replace("\r\n", "\n").replace("\r", "\n") }
+fn with_lf_endings(text: Str) -> Text {
+  if not text.has('\r') { return text }
+  text.replace("\r\n", "\n").replace("\r", "\n")
+}
 
 fn load_lines(lines: [Str]) -> Graph fails BadLine {
   // No line is skipped: the graph has every record, citation and retraction that's on one.
